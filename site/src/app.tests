@@ -1,0 +1,35 @@
+import test_tabs { BrowserTab, TestColor, css, open_blank_tab, open_tab, wait }
+
+with test_tabs
+
+// At this size, the whole picture has ten pixels to a meter.
+fn open_well(address: Str) -> BrowserTab {
+  tab = open_blank_tab()
+  tab.add_gpu()
+  tab.resize(700, 410)
+  tab.set_frame_rate(10)
+  tab.visit(address)
+  wait(300ms)
+  tab
+}
+
+// The color at a place in the world, while the camera shows the whole picture.
+fn color(tab: BrowserTab, x: F64, y: F64) -> TestColor {
+  tab.color_at(css("canvas"), 350.0 + x * 10.0, 387.0 - y * 10.0)
+}
+
+fn brightness(seen: TestColor) -> Int { (seen.r + seen.g + seen.b) / 3 }
+
+fn is_sandstone(seen: TestColor) -> Bool { seen.r > 150 and seen.r > seen.g > seen.b }
+
+test "the first screen has sunlit pillars and stairs under a blue sky" {
+  tab = open_well("/?seed=1")
+  sky = color(tab, 5.0, 38.0)
+  expect sky.b > sky.r + 30
+  expect is_sandstone(color(tab, 2.65, 19.1)) and brightness(color(tab, 1.8, 19.1)) < 70
+  expect is_sandstone(color(tab, 19.0, 20.0)) and is_sandstone(color(tab, -19.0, 20.0))
+}
+
+test "without a GPU, the page says what it needs" {
+  expect open_tab("/").is_visible("This page needs WebGPU.")
+}
