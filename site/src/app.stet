@@ -2,7 +2,7 @@
 import browser
 import gpu
 import graphics
-import ./painter
+import ./painter { Painter }
 import ./world { World }
 
 var screen: HTMLCanvasElement? = none
@@ -25,6 +25,7 @@ task find_gpu {
 task play {
   run while @has_gpu == true and @screen is some(canvas)
 
+  artist = Painter()
   var last_frame = await Window.next_frame()
   loop {
     now = await Window.next_frame()
@@ -35,7 +36,7 @@ task play {
     @world.step(F32(min(now - last_frame, 100.0) / 1000.0))
     last_frame = now
     graphics.resize_to_display(canvas, most_pixels: 3_000_000)
-    painter.draw(@world, canvas)
+    artist.draw(@world, canvas)
   }
 }
 

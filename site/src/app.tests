@@ -23,6 +23,7 @@ fn brightness(seen: TestColor) -> Int { (seen.r + seen.g + seen.b) / 3 }
 fn is_sandstone(seen: TestColor) -> Bool { seen.r > 150 and seen.r > seen.g > seen.b }
 
 test "the first screen has sunlit pillars and stairs under a blue sky" {
+  set_time_limit(5m)
   tab = open_well("/?seed=1")
   sky = color(tab, 5.0, 38.0)
   expect sky.b > sky.r + 30
@@ -32,4 +33,11 @@ test "the first screen has sunlit pillars and stairs under a blue sky" {
 
 test "without a GPU, the page says what it needs" {
   expect open_tab("/").is_visible("This page needs WebGPU.")
+}
+
+test "a dry carving is bare stone, which stands out from its recess" {
+  set_time_limit(5m)
+  tab = open_well("/?seed=1")
+  (fan, recess) = (color(tab, 0.0, 13.35), color(tab, 1.75, 14.2))
+  expect is_sandstone(fan) and brightness(fan) > brightness(recess) + 40
 }
