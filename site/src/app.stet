@@ -2,12 +2,17 @@
 import browser
 import gpu
 import graphics
+import ./address
 import ./painter { Painter }
 import ./world { World }
 
 var screen: HTMLCanvasElement? = none
 var has_gpu: Bool? = none
-var world = World(1)
+var world = open_world(Window.address())
+
+fn open_world(at: Str) -> World {
+  World(address.seed_in(at) else u32(Random.below(100_000)), address.day_in(at))
+}
 
 // A browser may take its GPU away, as after a long sleep, and then have none for a while.
 task find_gpu {
