@@ -41,3 +41,31 @@ test "a dry carving is bare stone, which stands out from its recess" {
   (fan, recess) = (color(tab, 0.0, 13.35), color(tab, 1.75, 14.2))
   expect is_sandstone(fan) and brightness(fan) > brightness(recess) + 40
 }
+
+fn difference(a: TestColor, b: TestColor) -> Int {
+  max((a.r - b.r).abs(), max((a.g - b.g).abs(), (a.b - b.b).abs()))
+}
+
+// Lets time go by without drawing, which is far quicker, and then draws a frame.
+fn skip(tab: BrowserTab, time: Duration) {
+  tab.set_gpu_drawing(false)
+  wait(time)
+  tab.set_gpu_drawing(true)
+  wait(200ms)
+}
+
+test "at the fans' ledge, the green water mirrors them into lotuses" {
+  set_time_limit(5m)
+  tab = open_well("/?seed=1&day=235")
+  skip(tab, 2s)
+  petal = color(tab, 0.0, 13.2 - 1.15)
+  expect petal.r > petal.g + 30 and petal.b > petal.g
+  for x in [-3.9, -1.75, 0.0, 0.4, 7.3] {
+    for height in [0.15, 0.55, 1.15] {
+      expect difference(color(tab, x, 13.2 + height), color(tab, x, 13.2 - height)) < 40
+    }
+  }
+
+  deep = color(tab, 0.0, 5.0)
+  expect deep.g > deep.r + 30
+}

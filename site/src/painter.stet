@@ -1,10 +1,13 @@
-// Draws the world, from far to near.
+// Draws the world, from far to near. What stands above the water is drawn twice by the same code:
+// once for the water to reflect, and once for the viewer.
 import browser
-import graphics { Frame }
-import shading
+import graphics { Frame, RenderPass, Texture }
+import shading { Camera2d, black, transparent }
 import ./carved/friezes { Frieze }
 import ./rules/carvings { Carving }
+import ./scene { Scene }
 import ./scenery/backdrop
+import ./scenery/water
 import ./world { World }
 
 // This holds what's kept on the GPU from frame to frame.
@@ -15,11 +18,37 @@ pub fn Painter.new() -> Painter {
 }
 
 pub fn Painter.draw(self, world: World, canvas: HTMLCanvasElement) {
-  frame = Frame(canvas)
+  var frame = Frame(canvas)
   (scene, view) = (world.scene(frame.height), world.camera.view())
-  frame.render_to_screen(shading.black, (edit pass) => {
+  mirror = @render_mirror(edit frame, world, scene, view)
+  frame.render_to_screen(black, (edit pass) => {
     pass.camera = view
-    pass.fill(pixel => backdrop.color_at(pixel.position_2d(), scene))
-    for frieze in @friezes { frieze.draw(edit pass, scene) }
+    @draw_dry_things(edit pass, world, scene)
+    water.draw_depths(edit pass, scene)
+    water.draw_reflection(edit pass, scene, mirror)
   })
+}
+
+// Only the rows that the water will read are drawn.
+fn Painter.render_mirror(
+  self,
+  edit frame: Frame,
+  world: World,
+  scene: Scene,
+  view: Camera2d,
+) -> Texture {
+  (width, height) = (frame.width, frame.height)
+  waterline = (view.top_left.y - scene.level) / scene.pixel
+  top = (waterline - 2).to_int_clamped(0, height)
+  bottom = (waterline + water.mirror_depth / scene.pixel).to_int_clamped(top, height)
+  frame.render_to_texture(width, height, transparent, (edit pass) => {
+    pass.camera = water.mirrored(view, scene.level)
+    pass.set_scissor(0, top, width, bottom - top)
+    @draw_dry_things(edit pass, world, scene)
+  })
+}
+
+fn Painter.draw_dry_things(self, edit pass: RenderPass, world: World, scene: Scene) {
+  pass.fill(pixel => backdrop.color_at(pixel.position_2d(), scene))
+  for frieze in @friezes { frieze.draw(edit pass, scene) }
 }

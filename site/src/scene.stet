@@ -1,6 +1,6 @@
 // What every shader needs to know about the moment that it draws. Everything is lit through this,
 // which makes the parts look like one place.
-import shading { Rgb, Vec2, rgb, saturate }
+import shading { Rgb, Vec2, rgb, saturate, smoothstep }
 import ./weather { Weather }
 
 // `time` is in seconds, and goes on while the calendar is paused. `pixel` is the size of one pixel
@@ -22,3 +22,6 @@ pub fn Scene.daylight(self, sunlit: F32) -> Rgb {
   sky = rgb(0.42, 0.43, 0.54).mix(rgb(0.5, 0.55, 0.66), gloom).mix(rgb(0.06, 0.085, 0.22), night)
   sky + sun * (sunlit * (1 - night) * (1 - gloom * 0.72))
 }
+
+// This rises to 1 as the water comes to a ledge, wets its carving and brings out the old paint.
+pub fn Scene.wetting(self, ledge: F32) -> F32 { smoothstep(0.6, 0.03, (@level - ledge).abs()) }

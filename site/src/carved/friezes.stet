@@ -2,7 +2,7 @@
 // set along its ledge as many times as it fits.
 import gpu
 import graphics { Fragment, RenderPass, Sampler, Texture }
-import shading { Camera2d, Quad, Rgba, Vec2, clamp, transparent, vec2 }
+import shading { Camera2d, Quad, Rgba, Vec2, clamp, transparent, vec2, white }
 import ../layout
 import ../rules/carvings { Carving }
 import ../scene { Scene }
@@ -63,16 +63,17 @@ fn carve_texture(carving: Carving, paint: F32) -> Texture {
 
 pub fn Frieze.draw(self, edit pass: RenderPass, scene: Scene) {
   (bare, painted) = (@bare, @painted)
+  wetting = scene.wetting(layout.ledge_of(@carving))
   pass.draw_quads(
     @places,
     :premultiplied,
     place => place,
     (pixel, place) => {
       at = pixel.position_2d()
-      stone = pixel.sample(bare, pixel.uv)
+      stone = pixel.sample(bare, pixel.uv).mix(pixel.sample(painted, pixel.uv), wetting)
       toward_sun = vec2(-0.025 / place.across.x, -0.04)
       shadow = pixel.sample_with_bias(bare, pixel.uv + toward_sun, 1).a * 0.6
-      light = scene.daylight(1) * (0.85 + mottle(at * 2) * 0.3)
+      light = scene.daylight(1).mix(white, wetting * 0.8) * (0.85 + mottle(at * 2) * 0.3)
       (stone.rgb() * light).with_alpha(max(stone.a, shadow))
     },
   )

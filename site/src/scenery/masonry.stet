@@ -12,6 +12,7 @@ import ../shapes { box, hash, mottle, oval, repeat }
 pub const pale_stone = srgb(0xecc690)
 const rosy_stone = srgb(0xd79c6a)
 const red_stone = srgb(0x8a5238)
+const wet_stone = srgb(0x48291f)
 const deep_shade = srgb(0x2a1719)
 
 // A surface's own color, and the share of the direct sun that it gets.
@@ -29,7 +30,7 @@ pub fn wall_at(at: Vec2, scene: Scene) -> Rgb {
   } else if at.y < lowest_ledge {
     Stone { color: blocks(at, vec2(1.2, 0.5), scene) * 0.6, sunlit: 0.5 }
   } else if height < frieze_height {
-    frieze_ground(at, height)
+    frieze_ground(at, height, scene)
   } else if at.y > ground - 0.6 {
     beam(at, (height - frieze_height) * 0.64, scene)
   } else if height < gallery_floor {
@@ -56,10 +57,11 @@ fn blocks(at: Vec2, size: Vec2, scene: Scene) -> Rgb {
   sandstone(at) * (tone * (1 - scene.stroke(joint, 0.03) * 0.55))
 }
 
-// The carvings stand out from a recess of darker stone.
-fn frieze_ground(at: Vec2, height: F32) -> Stone {
+// The carvings stand out from a recess of darker stone, which is darker still when it's wet.
+fn frieze_ground(at: Vec2, height: F32, scene: Scene) -> Stone {
   Stone {
-    color: red_stone * (0.72 + mottle(at * vec2(1.2, 3)) * 0.5),
+    color: red_stone.mix(wet_stone, scene.wetting(at.y - height))
+      * (0.72 + mottle(at * vec2(1.2, 3)) * 0.5),
     sunlit: smoothstep(frieze_height - 0.08, frieze_height - 0.3, height),
   }
 }

@@ -1,0 +1,100 @@
+// The green water, and what it reflects. It knows nothing of the carvings. It's given a picture of
+// whatever stands above it, taken by a camera that has been turned over at the waterline.
+import gpu
+import graphics { Fragment, RenderPass, Texture }
+import shading {
+  Camera2d, Quad, Rgb, Rgba, Vec2, exp, mix, noise, rgb, sin, smoothstep, srgb, vec2, white,
+}
+import ../layout
+import ../scene { Scene }
+import ./masonry
+
+// The reflection has faded away at this depth, in meters.
+pub const mirror_depth: F32 = 5.5
+
+const shallow_green = srgb(0x2f9470)
+const deep_green = srgb(0x0b4a44)
+
+// The view that sees, at each pixel, the place that's as far above the water as this one's is
+// below.
+pub fn mirrored(view: Camera2d, level: F32) -> Camera2d {
+  Camera2d {
+    top_left: vec2(view.top_left.x, 2 * level - view.top_left.y),
+    size: vec2(view.size.x, -view.size.y),
+  }
+}
+
+// Tints the drowned stone, and then veils it.
+pub fn draw_depths(edit pass: RenderPass, scene: Scene) {
+  pool = pool_quad(scene)
+  pass.draw_quads(
+    pool,
+    :multiply,
+    quad => quad,
+    (pixel, _) => {
+      white.mix(rgb(0.25, 0.9, 0.95), cover(pixel.position_2d(), scene)).opaque()
+    },
+  )
+  pass.draw_quads(
+    pool,
+    :alpha,
+    quad => quad,
+    (pixel, _) => {
+      at = pixel.position_2d()
+      murk(at, scene)
+        .with_alpha(cover(at, scene) * mix(0.97, 0.8, smoothstep(2, 7, scene.level - at.y)))
+    },
+  )
+}
+
+pub fn draw_reflection(edit pass: RenderPass, scene: Scene, mirror: Texture) {
+  view = pass.camera
+  pass.draw_quads(
+    pool_quad(scene),
+    :alpha,
+    quad => quad,
+    (pixel, _) => {
+      at = pixel.position_2d()
+      seen = mirror.sample((at + waver(at, scene) - view.top_left) / view.size)
+      reflection(seen.rgb(), at, scene)
+    },
+  )
+}
+
+fn pool_quad(scene: Scene) -> gpu.Buffer<Quad> {
+  size = vec2(2 * layout.half_width(scene.level + 1), scene.level + 0.5)
+  gpu.Buffer.of([Quad.rectangle(vec2(0, size.y / 2), size, 0)])
+}
+
+// How much of a pixel is water.
+pub fn cover(at: Vec2, scene: Scene) -> F32 {
+  if masonry.shaft_distance(at) > 0 { 0 } else { scene.cover(at.y - scene.level) }
+}
+
+fn murk(at: Vec2, scene: Scene) -> Rgb {
+  depth = scene.level - at.y
+  slant = at.x - depth * 0.35
+  beams =
+    noise(vec2(slant * 0.9, scene.time * 0.2)) * noise(vec2(slant * 0.3, scene.time * 0.13 + 9))
+  deep_green.mix(shallow_green, exp(depth * -0.16) * (0.6 + beams * 1.3)) * scene.daylight(0.8)
+}
+
+// How far the swell moves the reflection. It's nothing at the waterline, so the halves always meet.
+fn waver(at: Vec2, scene: Scene) -> Vec2 {
+  depth = max(scene.level - at.y, 0)
+  phase = depth * 9 - scene.time * 1.6 + noise(vec2(at.x * 0.5, depth * 1.5 + scene.time * 0.2)) * 7
+  vec2(sin(phase), sin(phase * 0.6) * 0.3)
+    * (depth * (0.006 + depth * 0.006) * (1 + scene.weather.rain * 0.5))
+}
+
+fn reflection(seen: Rgb, at: Vec2, scene: Scene) -> Rgba {
+  depth = scene.level - at.y
+  glint = smoothstep(
+    0.72,
+    0.95,
+    noise(vec2(at.x * 0.7 + scene.time * 0.15, depth * 9 - scene.time * 0.4)),
+  )
+  green = shallow_green * scene.daylight(0.8) * (0.08 + depth * (0.05 + glint * 0.07))
+  tint = rgb(0.8, 0.94, 0.88).mix(rgb(0.3, 0.7, 0.6), smoothstep(0.8, 3.5, depth))
+  (seen * tint + green).with_alpha(cover(at, scene) * smoothstep(mirror_depth - 0.3, 1.4, depth))
+}
