@@ -69,3 +69,32 @@ test "at the fans' ledge, the green water mirrors them into lotuses" {
   deep = color(tab, 0.0, 5.0)
   expect deep.g > deep.r + 30
 }
+
+// The colors along a row, a pixel apart.
+fn row(tab: BrowserTab, left: F64, y: F64, count: Size) -> List<TestColor> {
+  List.filled_by(count, index => color(tab, left + F64(index) / 10.0, y))
+}
+
+// How many pixels of a row are clearly brighter than those on both sides of them.
+fn bright_lines(colors: [TestColor]) -> Int {
+  var lines = 0
+  for index in 2..colors.size - 2 {
+    beside = max(brightness(colors[index - 2]), brightness(colors[index + 2]))
+    if brightness(colors[index]) > beside + 14 { lines += 1 }
+  }
+
+  lines
+}
+
+test "the monsoon clouds the sky, streaks it with rain, and turns the fields dark and green" {
+  set_time_limit(5m)
+  tab = open_well("/?seed=1")
+  (dry_field, clear_sky) = (color(tab, 8.0, 28.0), color(tab, 5.0, 38.0))
+  expect dry_field.r > dry_field.g and bright_lines(row(tab, 3.0, 38.0, 60)) == 0
+
+  skip(tab, 14s)
+  wet_field = color(tab, 8.0, 28.0)
+  expect wet_field.g > wet_field.r and brightness(wet_field) < brightness(dry_field) - 40
+  expect brightness(color(tab, 5.0, 38.0)) < brightness(clear_sky) - 40
+  expect bright_lines(row(tab, 3.0, 38.0, 60)) > 0
+}

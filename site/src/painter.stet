@@ -7,6 +7,7 @@ import ./carved/friezes { Frieze }
 import ./rules/carvings { Carving }
 import ./scene { Scene }
 import ./scenery/backdrop
+import ./scenery/rain
 import ./scenery/water
 import ./world { World }
 
@@ -26,6 +27,7 @@ pub fn Painter.draw(self, world: World, canvas: HTMLCanvasElement) {
     @draw_dry_things(edit pass, world, scene)
     water.draw_depths(edit pass, scene)
     water.draw_reflection(edit pass, scene, mirror)
+    rain.draw(edit pass, scene)
   })
 }
 
@@ -49,6 +51,7 @@ fn Painter.render_mirror(
 }
 
 fn Painter.draw_dry_things(self, edit pass: RenderPass, world: World, scene: Scene) {
-  pass.fill(pixel => backdrop.color_at(pixel.position_2d(), scene))
+  backdrop.draw_land(edit pass, scene)
+  backdrop.draw_stonework(edit pass, scene)
   for frieze in @friezes { frieze.draw(edit pass, scene) }
 }

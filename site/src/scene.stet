@@ -1,6 +1,6 @@
 // What every shader needs to know about the moment that it draws. Everything is lit through this,
 // which makes the parts look like one place.
-import shading { Rgb, Vec2, rgb, saturate, smoothstep }
+import shading { Rgb, Rgba, rgb, saturate, smoothstep }
 import ./weather { Weather }
 
 // `time` is in seconds, and goes on while the calendar is paused. `pixel` is the size of one pixel
@@ -13,6 +13,11 @@ pub fn Scene.cover(self, distance: F32) -> F32 { saturate(0.5 - distance / @pixe
 // The same for a line, which fades when it's thinner than a pixel.
 pub fn Scene.stroke(self, distance: F32, width: F32) -> F32 {
   @cover(distance.abs() - max(width, @pixel) / 2) * min(width / @pixel, 1)
+}
+
+// Paints a shape over what's already in a premultiplied color.
+pub fn Scene.paint(self, edit layers: Rgba, distance: F32, color: Rgb) {
+  layers = layers.mix(color.opaque(), @cover(distance))
 }
 
 // The light on a surface that gets this share of the direct sun.

@@ -117,7 +117,7 @@ fn Timeline.honors(self, carving: Carving) -> Bool {
 }
 
 // The nearer the water is to a ledge, the more slowly it may move on the screen.
-fn Timeline.slowed_speed(self) -> F32 {
+pub fn Timeline.slowed_speed(self) -> F32 {
   (level, meters_per_day) = (@level(), meters(max((@well.next_level() - @well.level).abs(), 1)))
   var rate = @speed
   for carving in Carving.all {

@@ -1,21 +1,31 @@
 // Everything that changes. None of it is on the GPU, so the years aren't lost if the GPU is.
 import ./camera { Camera }
+import ./rules/calendar { days_per_year }
 import ./scene { Scene }
+import ./seasons
 import ./timeline { Timeline }
 import ./weather { Weather }
 
 pub type World {
   pub timeline: Timeline,
   pub camera: Camera = Camera(),
-  weather: Weather = Weather {},
+  weather: Weather,
   time: F64 = 0.0,
 }
 
-pub fn World.new(seed: u32, day: Int) -> World { World { timeline: Timeline(seed, day) } }
+pub fn World.new(seed: u32, day: Int) -> World {
+  start = Timeline(seed, day)
+  World { weather: seasons.weather_of(start), timeline: start }
+}
 
 pub fn World.step(edit self, seconds: F32) {
   @time += seconds
   @timeline.advance(seconds)
+  @weather += (seasons.weather_of(@timeline) - @weather) * min(seconds * 2.5, 1)
+}
+
+fn World.years(self) -> F32 {
+  (F32(@timeline.well.day) + @timeline.fraction) / days_per_year
 }
 
 // `rows` is the height of the picture, in pixels.
@@ -24,7 +34,7 @@ pub fn World.scene(self, rows: Int) -> Scene {
     time: F32(@time),
     pixel: -@camera.view().size.y / F32(rows),
     level: @timeline.level(),
-    years: 0,
+    years: @years(),
     weather: @weather,
   }
 }

@@ -1,20 +1,54 @@
-// Everything that doesn't move by itself, put together for one pixel.
-import shading { Rgb, Vec2, smoothstep }
-import ../layout { ground }
+// Everything that stays in its place. Each part has a band of the picture and a shader of its own,
+// which is quicker both to compile and to run than one shader that chooses among them.
+import gpu
+import graphics { RenderPass }
+import shading { Camera2d, Quad, vec2 }
+import ../layout { ground, horizon }
 import ../scene { Scene }
+import ./fields
 import ./masonry
 import ./sky
 
-pub fn color_at(at: Vec2, scene: Scene) -> Rgb {
-  if at.y > ground { return sky.color_at(at, scene) }
-  if masonry.footing_distance(at) > 0 { return shading.rgb(0.1, 0.05, 0.03) }
-  stonework_at(at, scene)
+const far: F32 = 500
+
+pub fn draw_land(edit pass: RenderPass, scene: Scene) {
+  view = pass.camera
+  pass.draw_quads(
+    band(view, horizon, far),
+    :replace,
+    quad => quad,
+    (pixel, _) => sky.color_at(pixel.position_2d(), scene).opaque(),
+  )
+  pass.draw_quads(
+    band(view, horizon, horizon + 3),
+    :premultiplied,
+    quad => quad,
+    (pixel, _) => fields.skyline_at(pixel.position_2d() - vec2(0, horizon), scene),
+  )
+  pass.draw_quads(
+    band(view, ground, horizon),
+    :replace,
+    quad => quad,
+    (pixel, _) => fields.color_at(pixel.position_2d(), scene).opaque(),
+  )
 }
 
-pub fn stonework_at(at: Vec2, scene: Scene) -> Rgb {
-  if masonry.shaft_distance(at) > 0 { return masonry.stairs_at(at, scene) }
+pub fn draw_stonework(edit pass: RenderPass, scene: Scene) {
+  view = pass.camera
+  pass.draw_quads(
+    band(view, -1, ground),
+    :replace,
+    quad => quad,
+    (pixel, _) => {
+      at = pixel.position_2d()
+      if masonry.footing_distance(at) > 0 { return none }
+      masonry.color_at(at, scene).opaque()
+    },
+  )
+}
 
-  // The wall darkens into the corner that it makes with the stairs.
-  corner = smoothstep(-1.3, 0.3, at.x.abs() - layout.half_width(at.y))
-  masonry.wall_at(at, scene) * (1 - corner * 0.55)
+// A quad that goes right across the view.
+fn band(view: Camera2d, bottom: F32, top: F32) -> gpu.Buffer<Quad> {
+  center = vec2(view.top_left.x + view.size.x / 2, (bottom + top) / 2)
+  gpu.Buffer.of([Quad.rectangle(center, vec2(view.size.x, top - bottom), 0)])
 }

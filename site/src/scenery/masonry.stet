@@ -22,8 +22,16 @@ fn Stone.mix(self, other: Stone, share: F32) -> Stone {
   Stone { color: @color.mix(other.color, share), sunlit: mix(@sunlit, other.sunlit, share) }
 }
 
+pub fn color_at(at: Vec2, scene: Scene) -> Rgb {
+  if shaft_distance(at) > 0 { return stairs_at(at, scene) }
+
+  // The wall darkens into the corner that it makes with the stairs.
+  corner = smoothstep(-1.3, 0.3, abs(at.x) - layout.half_width(at.y))
+  wall_at(at, scene) * (1 - corner * 0.55)
+}
+
 // The far wall of the well, which is all that lies between the two flights of stairs.
-pub fn wall_at(at: Vec2, scene: Scene) -> Rgb {
+fn wall_at(at: Vec2, scene: Scene) -> Rgb {
   height = modulo(at.y - lowest_ledge, storey_height)
   stone = if height > gallery_roof {
     beam(at, height - gallery_roof, scene)
@@ -122,7 +130,7 @@ pub fn footing_distance(at: Vec2) -> F32 {
 // This is negative in the open space that the water can fill.
 pub fn shaft_distance(at: Vec2) -> F32 { max(abs(at.x) - layout.step_edge(at.y), -at.y) }
 
-pub fn stairs_at(at: Vec2, scene: Scene) -> Rgb {
+fn stairs_at(at: Vec2, scene: Scene) -> Rgb {
   tread = scene.cover(shaft_distance(at) - 0.6)
   worn_top = smoothstep(0.2, 0.45, modulo(at.y, layout.step_rise))
   footing =

@@ -10,7 +10,7 @@ Palette is vector
 
 const clear = Palette { low: srgb(0xfbe6c2), high: srgb(0x62a9cf), cloud: srgb(0xfff8ec) }
 const dusty = Palette { low: srgb(0xf8d08e), high: srgb(0xd9a276), cloud: srgb(0xf6d9ae) }
-const stormy = Palette { low: srgb(0xb9c2b4), high: srgb(0x3c506c), cloud: srgb(0x5d6d8a) }
+const stormy = Palette { low: srgb(0xb9c2b4), high: srgb(0x2c4066), cloud: srgb(0x475a84) }
 const starry = Palette { low: srgb(0x2b3564), high: srgb(0x0a1030), cloud: srgb(0x2a3358) }
 const sunset = Palette { low: srgb(0xffa04d), high: srgb(0x5d4d92), cloud: srgb(0xf58f86) }
 
@@ -19,7 +19,7 @@ fn Palette.mix(self, other: Palette, share: F32) -> Palette { self + (other - se
 fn palette(weather: Weather) -> Palette {
   clear
     .mix(dusty, weather.drought)
-    .mix(stormy, smoothstep(0.25, 0.9, weather.cloud))
+    .mix(stormy, smoothstep(0.25, 0.75, weather.cloud))
     .mix(starry, weather.night)
     .mix(sunset, weather.dusk() * weather.dusk())
 }
@@ -38,7 +38,9 @@ pub fn color_at(at: Vec2, scene: Scene) -> Rgb {
     thickness = cloud_thickness(at, nearness, scene)
     lit_edge = saturate((thickness - cloud_thickness(at + vec2(-0.3, 0.5), nearness, scene)) * 5)
     body = colors.cloud.mix(colors.high, 0.3) * (1 - nearness * 0.24 * scene.weather.cloud)
-    cloud = body.mix(colors.cloud * 1.2, lit_edge).mix(colors.low, 0.2 - nearness * 0.1)
+    cloud = body
+      .mix(colors.cloud * (1.1 + scene.weather.gloom()), lit_edge)
+      .mix(colors.low, 0.12 - nearness * 0.06)
     color = color.mix(cloud, smoothstep(0, 0.05, thickness) * 0.9)
   }
 

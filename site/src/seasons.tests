@@ -1,0 +1,28 @@
+fn on_day(day: Int) -> Timeline { Timeline(1, day) }
+
+// Seed 1 has its drought in year 16, and its flood in year 37.
+expect [370, 430, 500, 560, 650, 690].map(day => Text(name(on_day(day).well)))
+  == ["Winter", "Spring", "Summer", "Monsoon", "Harvest", "Diwali"]
+
+expect name(on_day(16 * 360 + 220).well) == "The terrible drought"
+expect name(on_day(37 * 360 + 220).well) == "The great flood"
+
+test "rain is shown on just the days that it falls" (day: u16) {
+  timeline = on_day(day % 8000)
+  expect (weather_of(timeline).rain > 0) == (timeline.rain() > 0)
+}
+
+test "the fields are dry in summer, wet and green in the monsoon, and bare in the drought" {
+  (summer, monsoon) = (weather_of(on_day(150)), weather_of(on_day(230)))
+  expect summer.wet == 0 and summer.green < 0.2 and monsoon.wet > 0.8 and monsoon.green > 0.9
+  expect weather_of(on_day(16 * 360 + 230)).green == 0
+}
+
+test "night doesn't flash by in a hurry" {
+  var timeline = on_day(50 * 360)
+  timeline.set_pace(:hurrying)
+  for _ in 0..200 {
+    timeline.advance(0.05)
+    expect weather_of(timeline).night == 0
+  }
+}
