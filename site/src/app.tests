@@ -98,3 +98,12 @@ test "the monsoon clouds the sky, streaks it with rain, and turns the fields dar
   expect brightness(color(tab, 5.0, 38.0)) < brightness(clear_sky) - 40
   expect bright_lines(row(tab, 3.0, 38.0, 60)) > 0
 }
+
+test "the first rain is seen as threads near the surface, well above the water table" {
+  set_time_limit(5m)
+  tab = open_well("/?seed=1&day=178")
+  expect bright_lines(row(tab, 25.0, 24.0, 50)) >= 5
+  expect bright_lines(row(tab, 15.0, 11.0, 30)) == 0
+  (dry, soaked) = (color(tab, 16.0, 10.0), color(tab, 16.0, 7.0))
+  expect dry.r > dry.b + 20 and soaked.b > soaked.r + 10
+}

@@ -8,6 +8,7 @@ import ./rules/carvings { Carving }
 import ./scene { Scene }
 import ./scenery/backdrop
 import ./scenery/rain
+import ./scenery/soil { Seepage }
 import ./scenery/water
 import ./world { World }
 
@@ -24,6 +25,7 @@ pub fn Painter.draw(self, world: World, canvas: HTMLCanvasElement) {
   mirror = @render_mirror(edit frame, world, scene, view)
   frame.render_to_screen(black, (edit pass) => {
     pass.camera = view
+    backdrop.draw_soil(edit pass, Seepage(world.timeline), scene)
     @draw_dry_things(edit pass, world, scene)
     water.draw_depths(edit pass, scene)
     water.draw_reflection(edit pass, scene, mirror)

@@ -8,6 +8,7 @@ import ../scene { Scene }
 import ./fields
 import ./masonry
 import ./sky
+import ./soil { Seepage }
 
 const far: F32 = 500
 
@@ -30,6 +31,20 @@ pub fn draw_land(edit pass: RenderPass, scene: Scene) {
     :replace,
     quad => quad,
     (pixel, _) => fields.color_at(pixel.position_2d(), scene).opaque(),
+  )
+}
+
+pub fn draw_soil(edit pass: RenderPass, seepage: Seepage, scene: Scene) {
+  view = pass.camera
+  pass.draw_quads(
+    band(view, -far, ground),
+    :replace,
+    quad => quad,
+    (pixel, _) => {
+      at = pixel.position_2d()
+      if masonry.shaft_distance(at) < 0 { return none }
+      soil.color_at(at, seepage, scene).opaque()
+    },
   )
 }
 
