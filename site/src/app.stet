@@ -2,17 +2,13 @@
 import browser
 import gpu
 import graphics
-import ./address
+import extra/gestures
 import ./painter { Painter }
-import ./world { World }
+import ./visit
 
 var screen: HTMLCanvasElement? = none
 var has_gpu: Bool? = none
-var world = open_world(Window.address())
-
-fn open_world(at: Str) -> World {
-  World(address.seed_in(at) else u32(Random.below(100_000)), address.day_in(at))
-}
+var pointers = gestures.Pointers()
 
 // A browser may take its GPU away, as after a long sleep, and then have none for a while.
 task find_gpu {
@@ -34,15 +30,18 @@ task play {
   var last_frame = await Window.next_frame()
   loop {
     now = await Window.next_frame()
-    (width, height) = Window.size()
-    @world.camera.resize(F64(width), F64(height))
 
     // A hidden tab gets no frames, so the gap is limited.
-    @world.step(F32(min(now - last_frame, 100.0) / 1000.0))
+    visit.step(F32(min(now - last_frame, 100.0) / 1000.0))
     last_frame = now
     graphics.resize_to_display(canvas, most_pixels: 3_000_000)
-    artist.draw(@world, canvas)
+    artist.draw(visit.world, canvas)
   }
+}
+
+fn steer(key: KeyEvent) {
+  (width, height) = Window.size()
+  if gestures.key(key, F64(width), F64(height)) is some(motion) { visit.move_camera(motion) }
 }
 
 view Page() {
@@ -50,7 +49,15 @@ view Page() {
     <canvas
       role="img"
       aria-label="A sandstone stepwell, cut open among fields. Half a picture is carved along each ledge, and the water's reflection completes it."
+      tabindex="0"
+      autofocus
+      on.keydown={steer(event)}
       on.mount={@screen = element}
+      on.pointerdown={@pointers.press(event)}
+      on.pointermove={if @pointers.move(event) is some(motion) { visit.move_camera(motion) }}
+      on.pointerup={@pointers.lift(event)}
+      on.pointercancel={@pointers.cancel(event)}
+      on.wheel.prevent={visit.move_camera(gestures.wheel(event, always_zooms: true))}
     ></canvas>
     if @has_gpu == false { <p class="alert no-gpu">"This page needs WebGPU."</p> }
   </main>

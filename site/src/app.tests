@@ -8,6 +8,7 @@ fn open_well(address: Str) -> BrowserTab {
   tab.add_gpu()
   tab.resize(700, 410)
   tab.set_frame_rate(10)
+  tab.set_reduced_motion(true)  // This keeps the camera from leaning in.
   tab.visit(address)
   wait(300ms)
   tab
@@ -106,4 +107,17 @@ test "the first rain is seen as threads near the surface, well above the water t
   expect bright_lines(row(tab, 15.0, 11.0, 30)) == 0
   (dry, soaked) = (color(tab, 16.0, 10.0), color(tab, 16.0, 7.0))
   expect dry.r > dry.b + 20 and soaked.b > soaked.r + 10
+}
+
+test "the camera leans in on a new carving, and a key takes it back out" {
+  set_time_limit(5m)
+  tab = open_well("/?seed=1&day=235")
+  tab.set_reduced_motion(false)
+  skip(tab, 3s)
+  heart = tab.color_at(css("canvas"), 350.0, 204.0)
+  expect heart.r > 180 and heart.b < 110
+
+  tab.press("0")
+  skip(tab, 0s)
+  expect difference(color(tab, 0.0, 13.25), heart) < 30
 }

@@ -78,6 +78,15 @@ pub fn Timeline.whole(self) -> Carving? {
   Carving.all.first_where(carving => @well.is_whole(carving))
 }
 
+// Whether a new or awaited carving is whole, or is just about to be.
+pub fn Timeline.is_momentous(self) -> Bool {
+  rise = meters(@well.next_level() - @well.level)
+  @honored is not none or Carving.all.any(carving => {
+    gap = ledge_of(carving) - @level()
+    @honors(carving) and gap.abs() < 0.7 and gap * rise > 0
+  })
+}
+
 fn Timeline.has_shower(self) -> Bool { @well.day < @shower_end }
 
 // ## Passing time
@@ -123,7 +132,7 @@ pub fn Timeline.slowed_speed(self) -> F32 {
   for carving in Carving.all {
     gap = (level - ledge_of(carving)).abs()
     if @slows_for(carving) {
-      rate = min(rate, (0.12 + gap + gap * gap * 4) / meters_per_day)
+      rate = min(rate, (0.08 + gap * 0.5 + gap * gap * 3) / meters_per_day)
     }
   }
 

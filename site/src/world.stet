@@ -18,9 +18,10 @@ pub fn World.new(seed: u32, day: Int) -> World {
   World { weather: seasons.weather_of(start), timeline: start }
 }
 
-pub fn World.step(edit self, seconds: F32) {
+pub fn World.step(edit self, seconds: F32, may_lean: Bool = true) {
   @time += seconds
   @timeline.advance(seconds)
+  @camera.step(seconds, @timeline.level(), may_lean and @timeline.is_momentous())
   @weather += (seasons.weather_of(@timeline) - @weather) * min(seconds * 2.5, 1)
 }
 

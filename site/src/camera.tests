@@ -1,0 +1,38 @@
+fn window(width: F64, height: F64) -> Camera {
+  var camera = Camera()
+  camera.resize(width, height)
+  camera
+}
+
+fn lean_for(edit camera: Camera, seconds: Int, wants_to_lean: Bool) {
+  for _ in 0..seconds * 10 { camera.step(0.1, 13.2, wants_to_lean) }
+}
+
+test "any window shows every storey, unstretched" (width: u8, height: u8) {
+  (across, down) = (300.0 + F64(width) * 10.0, 300.0 + F64(height) * 10.0)
+  seen = window(across, down).view()
+  expect seen.top_left.y > 36 and seen.top_left.y + seen.size.y < -1
+  expect (F64(seen.size.x / seen.size.y) + across / down).abs() < 0.001
+}
+
+test "zooming keeps the place under the pointer" {
+  var camera = window(700.0, 410.0)
+  camera.follow(Motion { x: 450.0, y: 187.0, scale: 3.0 })
+  expect (camera.place_under(450.0, 187.0) - vec2(10, 20)).length() < 0.01
+}
+
+test "it leans in to the waterline, and then draws back" {
+  var camera = window(700.0, 410.0)
+  lean_for(edit camera, 3, true)
+  expect camera.current().scale == 1.8 and (camera.place_under(350.0, 205.0).y - 13.2).abs() < 0.01
+  lean_for(edit camera, 3, false)
+  expect camera.view() == window(700.0, 410.0).view()
+}
+
+test "a viewer who zooms out of a lean isn't pulled back in" {
+  var camera = window(700.0, 410.0)
+  lean_for(edit camera, 3, true)
+  camera.follow(Motion { x: 0.0, y: 0.0, scale: 0.0 })
+  lean_for(edit camera, 3, true)
+  expect camera.current().scale == 1.0
+}
