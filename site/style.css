@@ -2,6 +2,62 @@
 
 @palette { color: #e0a458; gray: warm }
 
+:root { --font-sans: "Iowan Old Style", Palatino, Georgia, serif; --font-heading: var(--font-sans); }
+
 html, body { margin: 0; height: 100%; overflow: hidden; background: #21140f; }
 canvas { position: fixed; inset: 0; width: 100%; height: 100%; touch-action: none; }
 .no-gpu { position: fixed; top: 40%; left: 50%; translate: -50%; }
+
+main { font-family: var(--font-sans); color: #f8e8cf; }
+canvas:focus-visible { outline: none; }
+
+/* The panels lie over the soil, and let the pointer through to it between their buttons. */
+.ledges, .almanac { position: fixed; bottom: 1.25rem; pointer-events: none; text-shadow: 0 1px 3px #000, 0 0 12px #000a; }
+.ledges button, .almanac button { pointer-events: auto; }
+.ledges p, .almanac p { margin: 0; color: #e6cfac; }
+h1, .almanac h2 { margin: 0; font-weight: 400; }
+
+.ledges { left: 1.5rem; }
+.ledges h1 { font-size: 1.45rem; }
+.ledges ul { margin: 0.6rem 0 0 -0.6rem; padding: 0; list-style: none; }
+.ledges li { margin: 0; }
+.ledges button { display: flex; align-items: baseline; gap: 0.55rem; padding: 0.15rem 0.6rem; border-radius: 1rem; font-size: 1rem; text-shadow: inherit; }
+.ledges button::before { content: ""; width: 0.7em; height: 0.7em; border-radius: 50%; background: linear-gradient(#e0a458 50%, var(--lower-half, transparent) 50%); }
+.ledges button:has(b)::before { --lower-half: #4fb894; }
+.ledges button.whole::before { box-shadow: 0 0 10px 2px #ffd27a; }
+.ledges button:hover, .ledges button[aria-pressed="true"] { background: #e0a45840; }
+.ledges b { font-weight: 400; }
+.ledges .whole b { color: #ffd27a; }
+.ledges i, .ledges small { color: #d9c09c; }
+
+.almanac { right: 1.5rem; display: grid; justify-items: end; gap: 0.45rem; font-variant-numeric: lining-nums tabular-nums; }
+.almanac h2 { font-size: 2.2rem; line-height: 1; }
+.almanac .row { --gap: 0.4rem; }
+.almanac .row button, .almanac .segmented { background: #1c1310d8; }
+.almanac button[aria-pressed="true"], .almanac .row button[aria-pressed="true"] { background: #e0a458; color: #21140f; }
+
+.zoom { position: fixed; top: 0; right: 0; width: 9rem; height: 3.2rem; pointer-events: none; opacity: 0.75; }
+.zoom button { pointer-events: auto; }
+
+/* Toasts serve as the picture's captions. */
+.toasts { --toasts-inset: 0.75rem 0 auto 0; margin-inline: auto; width: max-content; max-width: calc(100vw - 7rem); }
+.toast { border: none; background: #1c1310c8; color: #ffe9c2; font-size: 1.15rem; font-style: italic; }
+
+@media (max-width: 640px) {
+  .ledges { inset: auto 0.75rem 7.6rem; }
+  .ledges h1 { position: fixed; top: 0.9rem; font-size: 1.15rem; }
+  .ledges ul { display: flex; flex-wrap: wrap; justify-content: center; margin: 0; }
+  .ledges button { gap: 0.25rem; padding: 0.2rem 0.4rem; font-size: 0.85rem; }
+  .almanac { inset: auto 0.75rem 0.6rem; grid-template-columns: auto 1fr; align-items: baseline; gap: 0.3rem; }
+  .almanac h2 { font-size: 1.3rem; }
+  .almanac > div { grid-column: 1 / -1; justify-self: center; }
+}
+
+@media (max-width: 640px), (max-height: 520px) {
+  .ledges p, .ledges small { display: none; }
+}
+
+@media (max-height: 520px) {
+  .ledges h1 { max-width: 9rem; font-size: 1rem; }
+  .ledges button { padding-block: 0; font-size: 0.85rem; }
+}

@@ -3,6 +3,11 @@ import browser
 import gpu
 import graphics
 import extra/gestures
+import extra/zoomable/buttons
+import widgets/toasts
+import widgets/tooltips
+import ./camera { closest_scale }
+import ./controls
 import ./painter { Painter }
 import ./visit
 
@@ -45,7 +50,7 @@ fn steer(key: KeyEvent) {
 }
 
 view Page() {
-  <main class="dark">
+  <main class="dark" on.keydown={controls.press(event)}>
     <canvas
       role="img"
       aria-label="A sandstone stepwell, cut open among fields. Half a picture is carved along each ledge, and the water's reflection completes it."
@@ -59,6 +64,31 @@ view Page() {
       on.pointercancel={@pointers.cancel(event)}
       on.wheel.prevent={visit.move_camera(gestures.wheel(event, always_zooms: true))}
     ></canvas>
-    if @has_gpu == false { <p class="alert no-gpu">"This page needs WebGPU."</p> }
+    if @has_gpu == false {
+      <p class="alert no-gpu">"This page needs WebGPU."</p>
+    } else {
+      <controls.Ledges/>
+      <controls.Almanac/>
+      <ZoomButtons/>
+    }
+    <toasts.ToastList/>
+    <tooltips.Tooltips/>
   </main>
+}
+
+view ZoomButtons() {
+  live scale = visit.world.camera.current().scale
+
+  fn zoom_by(factor: F64) {
+    (width, height) = Window.size()
+    visit.move_camera(gestures.Motion { x: F64(width) / 2.0, y: F64(height) / 2.0, scale: factor })
+  }
+
+  <div class="zoom">
+    <buttons.Buttons
+      can_zoom_in={@scale < closest_scale}
+      can_zoom_out={@scale > 1.0}
+      on.zoom={zoom_by(value)}
+    />
+  </div>
 }

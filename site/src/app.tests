@@ -3,13 +3,14 @@ import test_tabs { BrowserTab, TestColor, css, open_blank_tab, open_tab, wait }
 with test_tabs
 
 // At this size, the whole picture has ten pixels to a meter.
-fn open_well(address: Str) -> BrowserTab {
+fn open_well(address: Str, is_drawn: Bool = true) -> BrowserTab {
   tab = open_blank_tab()
   tab.add_gpu()
   tab.resize(700, 410)
   tab.set_frame_rate(10)
   tab.set_reduced_motion(true)  // This keeps the camera from leaning in.
   tab.visit(address)
+  tab.set_gpu_drawing(is_drawn)
   wait(300ms)
   tab
 }
@@ -120,4 +121,51 @@ test "the camera leans in on a new carving, and a key takes it back out" {
   tab.press("0")
   skip(tab, 0s)
   expect difference(color(tab, 0.0, 13.25), heart) < 30
+}
+
+fn almanac(tab: BrowserTab) -> List<Text> { tab.texts(css(".almanac h2, .almanac p")) }
+
+fn carving_names(tab: BrowserTab) -> Text { tab.texts(css(".ledges b, .ledges i")).join(" ") }
+
+test "a carving is named, dated and announced once it has been whole" {
+  set_time_limit(5m)
+  tab = open_well("/?seed=1", is_drawn: false)
+  tab.resize(1000, 600)
+  expect almanac(tab) == ["Year 1", "Summer · 9.3 m of water"]
+  expect carving_names(tab) == "Sails? Sprouts? Scallops? Fans? Ridges? Mounds? Thorns?"
+
+  tab.click("Ridges?")
+  wait(9s)
+  expect tab.is_visible("The ridges become fish.")
+  expect almanac(tab) == ["Year 1", "Monsoon · 9.6 m of water"]
+  expect carving_names(tab) == "Sails? Sprouts? Scallops? Fans? Fish Mounds? Thorns?"
+  expect tab.texts(css(".whole small")) == ["year 1"]
+  expect tab.attribute("Pause", "aria-pressed") == "true"
+}
+
+test "the years can be hurried and paused, and aren't lost with the GPU" {
+  set_time_limit(5m)
+  tab = open_well("/?seed=1&day=18000", is_drawn: false)
+  tab.click("Hurry")
+  wait(12s)
+  tab.press("1")
+  paused_at = almanac(tab)
+  expect paused_at[0] == "Year 54"
+
+  tab.lose_gpu(1s)
+  skip(tab, 6s)
+  expect almanac(tab) == paused_at and is_sandstone(color(tab, 19.0, 20.0))
+}
+
+test "no cloud answers in the drought, but another well can be found" {
+  set_time_limit(5m)
+  tab = open_well("/?seed=1&day=6100", is_drawn: false)
+  expect almanac(tab) == ["Year 17", "The terrible drought · 2.4 m of water"]
+  tab.click("Call the rain")
+  expect tab.is_visible("No cloud answers. This is the drought.")
+
+  tab.click("About the well")
+  expect tab.is_visible("Well number 1")
+  tab.click("Find another well")
+  expect almanac(tab) == ["Year 1", "Summer · 9.3 m of water"]
 }

@@ -37,6 +37,9 @@ pub fn Camera.follow(edit self, motion: Motion) {
   @chosen.follow(motion, Extent(@width, width), Extent(@height, height), closest_scale)
 }
 
+// Undoes the viewer's panning and zooming, so that the camera may lean again.
+pub fn Camera.hand_back(edit self) { (@chosen, @is_overruled) = (Zoom(), false) }
+
 // It leans only from the whole picture, so a viewer who has zoomed in is left where they are.
 pub fn Camera.step(edit self, seconds: F32, waterline: F32, wants_to_lean: Bool) {
   @is_overruled = @is_overruled and wants_to_lean

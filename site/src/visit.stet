@@ -1,18 +1,47 @@
 // The world that this page is showing, and what the viewer can do to it.
 import extra/gestures { Motion }
+import widgets/toasts
 import ./address
+import ./rules/carvings { Carving }
+import ./timeline { Pace }
 import ./world { World }
 
-pub var world = open_world(Window.address())
+pub var world =
+  World(address.seed_in(Window.address()) else random_seed(), address.day_in(Window.address()))
 
-fn open_world(at: Str) -> World {
-  World(address.seed_in(at) else u32(Random.below(100_000)), address.day_in(at))
+fn random_seed() -> u32 { u32(Random.below(100_000)) }
+
+table caption(carving: Carving) -> Str {
+  :stars       => "In the last of the water, the thorns are the moon and stars."
+  :turtles     => "The mounds put out their feet, and are turtles."
+  :fish        => "The ridges become fish."
+  :lotuses     => "The fans open into lotuses."
+  :butterflies => "The scallops turn into a row of butterflies."
+  :dragonflies => "The sprouts were the wings of dragonflies."
+  :cranes      => "Once in a lifetime, the sails are cranes in flight."
 }
 
 pub fn step(seconds: F32) {
   (width, height) = Window.size()
   @world.camera.resize(F64(width), F64(height))
+
+  honored_before = @world.timeline.honored
   @world.step(seconds, may_lean: not Window.matches_media("(prefers-reduced-motion: reduce)"))
+  if @world.timeline.honored is some(carving) and honored_before != carving {
+    toasts.show(caption(carving), duration: 7s)
+  }
 }
 
 pub fn move_camera(motion: Motion) { @world.camera.follow(motion) }
+
+pub fn toggle_following() { @world.toggle_following() }
+
+pub fn set_pace(pace: Pace) { @world.timeline.set_pace(pace) }
+
+pub fn wait_for(carving: Carving) { @world.timeline.wait_for(carving) }
+
+pub fn call_rain() {
+  if not @world.timeline.call_shower() { toasts.show("No cloud answers. This is the drought.") }
+}
+
+pub fn find_another_well() { @world = World(random_seed(), 0) }

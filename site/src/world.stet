@@ -9,6 +9,7 @@ import ./weather { Weather }
 pub type World {
   pub timeline: Timeline,
   pub camera: Camera = Camera(),
+  pub readonly follows_water: Bool = false,
   weather: Weather,
   time: F64 = 0.0,
 }
@@ -18,10 +19,16 @@ pub fn World.new(seed: u32, day: Int) -> World {
   World { weather: seasons.weather_of(start), timeline: start }
 }
 
+pub fn World.toggle_following(edit self) {
+  @follows_water = not @follows_water
+  if @follows_water { @camera.hand_back() }
+}
+
 pub fn World.step(edit self, seconds: F32, may_lean: Bool = true) {
   @time += seconds
   @timeline.advance(seconds)
-  @camera.step(seconds, @timeline.level(), may_lean and @timeline.is_momentous())
+  leans = @follows_water or (may_lean and @timeline.is_momentous())
+  @camera.step(seconds, @timeline.level(), leans)
   @weather += (seasons.weather_of(@timeline) - @weather) * min(seconds * 2.5, 1)
 }
 

@@ -1,0 +1,135 @@
+// The words and buttons that lie over the picture.
+import icons { Icon }
+import widgets/dialog
+import widgets/shortcuts { Command }
+import ./rules/calendar { year_of }
+import ./rules/carvings { Carving }
+import ./seasons
+import ./timeline { Pace }
+import ./visit
+
+type Action = set_pace(Pace) | call_rain | follow_water | show_help
+
+const commands: List<Command<Action>> = [
+  Command { id: :set_pace(:paused), label: "Pause", keys: "1" },
+  Command { id: :set_pace(:lingering), label: "Linger", keys: "2" },
+  Command { id: :set_pace(:flowing), label: "Flow", keys: "3" },
+  Command { id: :set_pace(:hurrying), label: "Hurry", keys: "4" },
+  Command { id: :call_rain, label: "Call the rain", keys: "r" },
+  Command { id: :follow_water, label: "Follow the water", keys: "f" },
+  Command { id: :show_help, label: "About the well", keys: "?" },
+]
+
+var listener = shortcuts.Listener()
+var shows_help = false
+
+pub fn press(key: KeyEvent) {
+  match @listener.press(key, commands) else return {
+    :set_pace(pace) => visit.set_pace(pace)
+    :call_rain => visit.call_rain()
+    :follow_water => visit.toggle_following()
+    :show_help => @shows_help = true
+  }
+}
+
+// The carvings, in the order that they stand in the well.
+pub view Ledges() {
+  <section class="ledges" aria-label="Carvings">
+    <h1>"Carvings the Rain Finishes"</h1>
+    <p>"Choose one, and the years fly until it's whole."</p>
+    <ul>
+      for carving in Carving.all.reversed() { <Ledge carving={carving}/> }
+    </ul>
+  </section>
+}
+
+// A carving goes by what it looks like until the water has shown what it is.
+view Ledge(carving: Carving) {
+  live first_day = visit.world.timeline.well.first_whole_on(carving)
+  live is_whole = visit.world.timeline.whole() == carving
+  live is_awaited = visit.world.timeline.awaited == carving
+
+  <li>
+    <button
+      class="plain"
+      class.whole={@is_whole}
+      aria-pressed={@is_awaited}
+      on.click={visit.wait_for(carving)}
+    >
+      if @first_day is some(day) {
+        <b>{carving.whole}</b>
+        <small>" year {year_of(day) + 1}"</small>
+      } else {
+        <i>"{carving.half}?"</i>
+      }
+    </button>
+  </li>
+}
+
+pub view Almanac() {
+  live year = year_of(visit.world.timeline.well.day) + 1
+  live season = Text(seasons.name(visit.world.timeline.well))
+  live depth = visit.world.timeline.level().to_fixed(1)
+  live pace: Pace? = if visit.world.timeline.awaited is none {
+    visit.world.timeline.pace
+  } else {
+    none
+  }
+
+  <section class="almanac" aria-label="Time">
+    <h2>"Year {@year}"</h2>
+    <p>"{@season} · {@depth} m of water"</p>
+    <div class="segmented" role="group" aria-label="Pace">
+      for choice in Pace.all {
+        <button aria-pressed={@pace == choice} on.click={visit.set_pace(choice)}>
+          {choice.label}
+        </button>
+      }
+    </div>
+    <div class="row">
+      <button on.click={visit.call_rain()}><Icon name={icons.cloud_rain}/>"Call the rain"</button>
+      <button
+        class="icon"
+        aria-label="Follow the water"
+        data-tip="Follow the water"
+        aria-pressed={visit.world.follows_water}
+        on.click={visit.toggle_following()}
+      >
+        <Icon name={icons.eye}/>
+      </button>
+      <button
+        class="icon"
+        aria-label="About the well"
+        data-tip="About the well"
+        on.click={@shows_help = true}
+      >
+        <Icon name={icons.info}/>
+      </button>
+    </div>
+  </section>
+  if @shows_help { <Help/> }
+}
+
+view Help() {
+  live seed = visit.world.timeline.well.climate.seed
+
+  <dialog.Dialog aria-label="About this well" on.close={@shows_help = false}>
+    <h2>"Well number {@seed}"</h2>
+    <p>
+      "The masons carved only half of everything, and left the rest to the water. Rain takes 24 days to sink to the well. The lowest carving needs a terrible drought, and the highest is whole once in a lifetime."
+    </p>
+    <p>"Drag, pinch or scroll to look closer."</p>
+    <shortcuts.Sheet commands={commands}/>
+    <footer>
+      <button
+        on.click={
+          visit.find_another_well()
+          @shows_help = false
+        }
+      >
+        "Find another well"
+      </button>
+      <button class="primary" autofocus on.click={@shows_help = false}>"Stay here"</button>
+    </footer>
+  </dialog.Dialog>
+}
