@@ -24,11 +24,13 @@ fn brightness(seen: TestColor) -> Int { (seen.r + seen.g + seen.b) / 3 }
 
 fn is_sandstone(seen: TestColor) -> Bool { seen.r > 150 and seen.r > seen.g > seen.b }
 
-test "the first screen has sunlit pillars and stairs under a blue sky" {
+test "the first screen has a dome, pillars and stairs under a blue sky" {
   set_time_limit(5m)
   tab = open_well("/?seed=1")
   sky = color(tab, 5.0, 38.0)
   expect sky.b > sky.r + 30
+  dome = color(tab, 0.0, 30.1)
+  expect is_sandstone(dome) and dome.r > dome.b + 60
   expect is_sandstone(color(tab, 2.65, 19.1)) and brightness(color(tab, 1.8, 19.1)) < 70
   expect is_sandstone(color(tab, 19.0, 20.0)) and is_sandstone(color(tab, -19.0, 20.0))
 }

@@ -7,6 +7,7 @@ import ./carved/friezes { Frieze }
 import ./rules/carvings { Carving }
 import ./scene { Scene }
 import ./scenery/backdrop
+import ./scenery/pavilions
 import ./scenery/rain
 import ./scenery/soil { Seepage }
 import ./scenery/water
@@ -54,6 +55,7 @@ fn Painter.render_mirror(
 
 fn Painter.draw_dry_things(self, edit pass: RenderPass, world: World, scene: Scene) {
   backdrop.draw_land(edit pass, scene)
+  pavilions.draw(edit pass, scene)
   backdrop.draw_stonework(edit pass, scene)
   for frieze in @friezes { frieze.draw(edit pass, scene) }
 }

@@ -1,0 +1,79 @@
+// Three domed pavilions, which stand along the far rim of the well.
+import gpu
+import graphics { RenderPass }
+import shading { Quad, Rgba, Vec2, abs, saturate, sin, smoothstep, srgb, transparent, vec2 }
+import ../layout { bay_width, ground }
+import ../scene { Scene }
+import ../shapes { box, limb, oval, repeat }
+import ./masonry
+
+// `reach` is how far its outer pillars are from its middle.
+data Pavilion { x: F32, reach: F32 }
+
+const pavilions = [
+  Pavilion { x: -8 * bay_width, reach: bay_width / 2 },
+  Pavilion { x: 0, reach: 1.5 * bay_width },
+  Pavilion { x: 8 * bay_width, reach: bay_width / 2 },
+]
+
+const pennant = srgb(0xe8482a)
+const plinth: F32 = 0.3
+const eaves: F32 = 2.25
+
+pub fn draw(edit pass: RenderPass, scene: Scene) {
+  pass.draw_quads(
+    gpu.Buffer.of(pavilions),
+    :premultiplied,
+    pavilion => Quad.rectangle(
+      vec2(pavilion.x, ground + 3.6),
+      vec2(pavilion.reach * 2 + 2.2, 7.2),
+      0,
+    ),
+    (pixel, pavilion) => pavilion.color_at(pixel.position_2d() - vec2(pavilion.x, ground), scene),
+  )
+}
+
+fn Pavilion.color_at(self, at: Vec2, scene: Scene) -> Rgba {
+  stone = masonry.sandstone(at + vec2(@x, 0)) * scene.daylight(1)
+  pillar =
+    masonry.pillar(vec2(repeat(at.x + bay_width / 2, bay_width), (at.y - plinth) * 0.88), scene)
+  var layers = (stone * pillar.r).opaque()
+    * (pillar.a * scene.cover(max(abs(at.x) - @reach - 0.6, at.y - eaves)))
+
+  // The dome is built up in rings, and is rounded by the light from the left.
+  radii = vec2(@reach * 0.72 + 0.5, @reach * 0.45 + 0.75)
+  rings = 1 - scene.stroke(repeat(at.y, 0.24), 0.04) * 0.4
+  roundness = 1.1 - saturate(at.x / radii.x * 0.5 + 0.5).powi(2) * 0.6
+  crown = vec2(0, eaves + 0.5 + radii.y)
+  scene.paint(
+    edit layers,
+    flag(at - crown - vec2(0, 1.3), scene.time + @x),
+    pennant * scene.daylight(1),
+  )
+  scene.paint(edit layers, finial(at - crown), stone * 0.7)
+  scene.paint(
+    edit layers,
+    max(oval(at, vec2(0, eaves + 0.5), radii), eaves - at.y),
+    stone * (rings * roundness),
+  )
+
+  teeth = abs(repeat(at.x, 0.3)) * 1.1
+  canopy = max(abs(at.y - eaves) - 0.13, abs(at.x) - @reach - 0.75 + (at.y - eaves) * 2)
+  scene.paint(
+    edit layers,
+    box(at, vec2(0, eaves + 0.15), vec2(@reach + 0.4, 0.42 - teeth)),
+    stone * (0.3 + smoothstep(-0.2, 0.4, at.y - eaves) * 0.4),
+  )
+  scene.paint(edit layers, canopy, stone * 1.1)
+  scene.paint(edit layers, box(at, Vec2.zero(), vec2(@reach + 0.6, plinth)), stone * (0.55 + at.y))
+  layers
+}
+
+fn finial(at: Vec2) -> F32 {
+  discs = min(oval(at, vec2(0, 0.08), vec2(0.34, 0.12)), oval(at, vec2(0, 0.33), vec2(0.16, 0.15)))
+  min(discs, limb(at, Vec2.zero(), vec2(0, 1.5), 0.04, 0.02))
+}
+
+fn flag(at: Vec2, time: F32) -> F32 {
+  max(-at.x, abs(at.y + sin(at.x * 6 - time * 4) * at.x * 0.12) - (0.9 - at.x) * 0.22)
+}
