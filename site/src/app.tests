@@ -171,3 +171,16 @@ test "no cloud answers in the drought, but another well can be found" {
   tab.click("Find another well")
   expect almanac(tab) == ["Year 1", "Summer · 9.3 m of water"]
 }
+
+fn is_leaf(seen: TestColor) -> Bool { seen.g > seen.r and seen.g > seen.b + 20 }
+
+test "in fifty years, the banyan spreads over what was sky" {
+  set_time_limit(5m)
+  tab = open_well("/?seed=1")
+  expect row(tab, -30.0, 30.0, 30).count(is_leaf) > 15
+  expect row(tab, -30.0, 34.0, 30).count(is_leaf) == 0
+
+  tab.visit("/?seed=1&day=18150")
+  wait(300ms)
+  expect row(tab, -30.0, 34.0, 30).count(is_leaf) > 15
+}

@@ -4,6 +4,7 @@ import browser
 import graphics { Frame, RenderPass, Texture }
 import shading { Camera2d, black, transparent }
 import ./carved/friezes { Frieze }
+import ./life/trees { Grove }
 import ./rules/carvings { Carving }
 import ./scene { Scene }
 import ./scenery/backdrop
@@ -55,6 +56,7 @@ fn Painter.render_mirror(
 
 fn Painter.draw_dry_things(self, edit pass: RenderPass, world: World, scene: Scene) {
   backdrop.draw_land(edit pass, scene)
+  Grove(world.trees, scene).draw(edit pass, scene)
   pavilions.draw(edit pass, scene)
   backdrop.draw_stonework(edit pass, scene)
   for frieze in @friezes { frieze.draw(edit pass, scene) }

@@ -1,5 +1,6 @@
 // Everything that changes. None of it is on the GPU, so the years aren't lost if the GPU is.
 import ./camera { Camera }
+import ./life/trees { Tree }
 import ./rules/calendar { days_per_year }
 import ./scene { Scene }
 import ./seasons
@@ -10,6 +11,7 @@ pub type World {
   pub timeline: Timeline,
   pub camera: Camera = Camera(),
   pub readonly follows_water: Bool = false,
+  pub readonly trees: List<Tree> = trees.village_trees(),
   weather: Weather,
   time: F64 = 0.0,
 }
