@@ -184,3 +184,12 @@ test "in fifty years, the banyan spreads over what was sky" {
   wait(300ms)
   expect row(tab, -30.0, 34.0, 30).count(is_leaf) > 15
 }
+
+test "the great flood leaves a line under the highest ledge" {
+  set_time_limit(5m)
+  tab = open_well("/?seed=1&day={37 * 360 + 100}")
+  before = row(tab, 3.0, 23.95, 10).sum(brightness) / 10
+  tab.visit("/?seed=1&day={38 * 360 + 100}")
+  wait(300ms)
+  expect row(tab, 3.0, 23.95, 10).sum(brightness) / 10 < before - 40
+}

@@ -11,6 +11,7 @@ import ./scenery/backdrop
 import ./scenery/pavilions
 import ./scenery/rain
 import ./scenery/soil { Seepage }
+import ./scenery/stains
 import ./scenery/water
 import ./world { World }
 
@@ -60,4 +61,5 @@ fn Painter.draw_dry_things(self, edit pass: RenderPass, world: World, scene: Sce
   pavilions.draw(edit pass, scene)
   backdrop.draw_stonework(edit pass, scene)
   for frieze in @friezes { frieze.draw(edit pass, scene) }
+  stains.draw(edit pass, world.timeline.marks, scene)
 }

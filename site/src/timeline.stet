@@ -5,6 +5,7 @@ import ./layout { ledge_of, meters }
 import ./rules/calendar { Day }
 import ./rules/carvings { Carving }
 import ./rules/well { Well }
+import ./watermarks { Watermarks }
 
 pub table Pace | label: Str | days_per_second: F32 {
   paused       | "Pause"    | 0.0
@@ -22,6 +23,7 @@ const shower_days = 12
 // in seconds. `honored` is the carving that time is resting at, if it's a new or awaited one.
 pub type Timeline {
   pub readonly well: Well,
+  pub readonly marks: Watermarks = Watermarks(),
   pub readonly fraction: F32 = 0,
   pub readonly pace: Pace = :flowing,
   pub readonly awaited: Carving? = none,
@@ -33,9 +35,9 @@ pub type Timeline {
 
 // The days before `day` pass at once.
 pub fn Timeline.new(seed: u32, day: Int) -> Timeline {
-  var aged = Well(seed)
-  while aged.day < day { aged.pass_day(false) }
-  Timeline { well: aged }
+  var timeline = Timeline { well: Well(seed) }
+  while timeline.well.day < day { timeline.pass_day() }
+  timeline
 }
 
 // ## What the viewer can do
@@ -146,7 +148,12 @@ fn Timeline.finish_day(edit self) {
     @rest_at(carving)
   }
 
+  @pass_day()
+}
+
+fn Timeline.pass_day(edit self) {
   @well.pass_day(@has_shower())
+  @marks.note(@well)
   @fraction = 0
 }
 
