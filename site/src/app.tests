@@ -193,3 +193,21 @@ test "the great flood leaves a line under the highest ledge" {
   wait(300ms)
   expect row(tab, 3.0, 23.95, 10).sum(brightness) / 10 < before - 40
 }
+
+// Nothing but cloth and brass is as strongly colored as this.
+fn is_vivid(seen: TestColor) -> Bool {
+  max(seen.r, max(seen.g, seen.b)) - min(seen.r, min(seen.g, seen.b)) > 130
+}
+
+test "a neighbour comes down and stoops at the water, and friends sit in a dry gallery" {
+  set_time_limit(5m)
+  tab = open_well("/?seed=1&day=480")
+  tab.press("1")
+  level = almanac(tab)[1].words().list()[2].to_float() else panic("the almanac gives no depth")
+  edge = -3.6 - level * 0.75
+  expect row(tab, edge - 0.4, level + 0.7, 8).count(is_vivid) == 0
+  expect row(tab, -13.3, 22.3, 14).count(is_vivid) > 0
+
+  skip(tab, 3s)
+  expect row(tab, edge - 0.4, level + 0.7, 8).count(is_vivid) > 0
+}

@@ -4,6 +4,7 @@ import browser
 import graphics { Frame, RenderPass, Texture }
 import shading { Camera2d, black, transparent }
 import ./carved/friezes { Frieze }
+import ./life/figures
 import ./life/trees { Grove }
 import ./rules/carvings { Carving }
 import ./scene { Scene }
@@ -62,4 +63,6 @@ fn Painter.draw_dry_things(self, edit pass: RenderPass, world: World, scene: Sce
   backdrop.draw_stonework(edit pass, scene)
   for frieze in @friezes { frieze.draw(edit pass, scene) }
   stains.draw(edit pass, world.timeline.marks, scene)
+  walkers = world.neighbours.map(neighbour => figures.walking(neighbour, scene.years))
+  figures.draw(edit pass, figures.sitting(scene) + walkers, scene)
 }

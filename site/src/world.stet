@@ -1,5 +1,6 @@
 // Everything that changes. None of it is on the GPU, so the years aren't lost if the GPU is.
 import ./camera { Camera }
+import ./life/neighbours { Neighbour }
 import ./life/trees { Tree }
 import ./rules/calendar { days_per_year }
 import ./scene { Scene }
@@ -12,13 +13,18 @@ pub type World {
   pub camera: Camera = Camera(),
   pub readonly follows_water: Bool = false,
   pub readonly trees: List<Tree> = trees.village_trees(),
+  pub readonly neighbours: List<Neighbour>,
   weather: Weather,
   time: F64 = 0.0,
 }
 
 pub fn World.new(seed: u32, day: Int) -> World {
   start = Timeline(seed, day)
-  World { weather: seasons.weather_of(start), timeline: start }
+  World {
+    neighbours: neighbours.gather(start.level()),
+    weather: seasons.weather_of(start),
+    timeline: start,
+  }
 }
 
 pub fn World.toggle_following(edit self) {
@@ -29,9 +35,14 @@ pub fn World.toggle_following(edit self) {
 pub fn World.step(edit self, seconds: F32, may_lean: Bool = true) {
   @time += seconds
   @timeline.advance(seconds)
+  level = @timeline.level()
   leans = @follows_water or (may_lean and @timeline.is_momentous())
-  @camera.step(seconds, @timeline.level(), leans)
+  @camera.step(seconds, level, leans)
   @weather += (seasons.weather_of(@timeline) - @weather) * min(seconds * 2.5, 1)
+
+  // People bustle when the years are flying.
+  bustle = 1 + min(@timeline.slowed_speed() / 30, 4)
+  for edit neighbour in @neighbours { neighbour.step(seconds * bustle, level) }
 }
 
 fn World.years(self) -> F32 {

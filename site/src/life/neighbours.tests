@@ -1,0 +1,26 @@
+test "nobody is ever under water, however it jumps about" (levels: List<u8>) {
+  var everyone = gather(9)
+  for choice in levels {
+    level = 2.4 + F32(choice) / 255 * 21.6
+    for edit neighbour in everyone {
+      for _ in 0..30 {
+        neighbour.step(0.3, level)
+        expect neighbour.feet().y >= level
+      }
+    }
+  }
+}
+
+test "everyone gets down to the water, stoops, and gets home again" {
+  level = F32(each(2.4, 13.0, 24.0))
+  for neighbour in gather(level) {
+    var walker = copy neighbour, has_stooped = false, is_home = false
+    for _ in 0..3000 {
+      walker.step(0.1, level)
+      if walker.stoop() == 1 and walker.feet().y < level + 0.5 { has_stooped = true }
+      if has_stooped and walker.distance >= home { is_home = true }
+    }
+
+    expect is_home
+  }
+}
