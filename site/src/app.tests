@@ -1,4 +1,6 @@
 import test_tabs { BrowserTab, TestColor, css, open_blank_tab, open_tab, wait }
+import ./life/creatures
+import ./world { World }
 
 with test_tabs
 
@@ -210,4 +212,15 @@ test "a neighbour comes down and stoops at the water, and friends sit in a dry g
 
   skip(tab, 3s)
   expect row(tab, edge - 0.4, level + 0.7, 8).count(is_vivid) > 0
+}
+
+test "living fish swim where they should, once the carved ones have been whole" {
+  set_time_limit(5m)
+  tab = open_well("/?seed=1&day=400")
+  var twin = World(1, 400)
+  twin.step(0.2)
+  fish = creatures.of(:fish, creatures.waking_seconds, twin.scene(410))
+  deepest = fish.min_by(one => one.quad.center.y) else panic("there are no fish")
+  seen = color(tab, F64(deepest.quad.center.x), F64(deepest.quad.center.y))
+  expect seen.r > 180 and seen.b < 100
 }

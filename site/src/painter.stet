@@ -4,6 +4,7 @@ import browser
 import graphics { Frame, RenderPass, Texture }
 import shading { Camera2d, black, transparent }
 import ./carved/friezes { Frieze }
+import ./life/creatures
 import ./life/figures
 import ./life/trees { Grove }
 import ./rules/carvings { Carving }
@@ -32,6 +33,7 @@ pub fn Painter.draw(self, world: World, canvas: HTMLCanvasElement) {
     backdrop.draw_soil(edit pass, Seepage(world.timeline), scene)
     @draw_dry_things(edit pass, world, scene)
     water.draw_depths(edit pass, scene)
+    @draw_creatures(edit pass, world, scene, underwater: true)
     water.draw_reflection(edit pass, scene, mirror)
     rain.draw(edit pass, scene)
   })
@@ -65,4 +67,18 @@ fn Painter.draw_dry_things(self, edit pass: RenderPass, world: World, scene: Sce
   stains.draw(edit pass, world.timeline.marks, scene)
   walkers = world.neighbours.map(neighbour => figures.walking(neighbour, scene.years))
   figures.draw(edit pass, figures.sitting(scene) + walkers, scene)
+  @draw_creatures(edit pass, world, scene)
+}
+
+fn Painter.draw_creatures(
+  self,
+  edit pass: RenderPass,
+  world: World,
+  scene: Scene,
+  underwater: Bool = false,
+) {
+  for frieze in @friezes {
+    if creatures.swims(frieze.carving) != underwater { continue }
+    creatures.draw(edit pass, frieze, world.awake[Int(frieze.carving)], scene)
+  }
 }

@@ -80,6 +80,11 @@ pub fn Timeline.whole(self) -> Carving? {
   Carving.all.first_where(carving => @well.is_whole(carving))
 }
 
+// Whether a carving has been whole, and its moment is over.
+pub fn Timeline.has_shown(self, carving: Carving) -> Bool {
+  @well.first_whole_on(carving) is not none and @honored != carving
+}
+
 // Whether a new or awaited carving is whole, or is just about to be.
 pub fn Timeline.is_momentous(self) -> Bool {
   rise = meters(@well.next_level() - @well.level)

@@ -1,26 +1,32 @@
 // Everything that changes. None of it is on the GPU, so the years aren't lost if the GPU is.
 import ./camera { Camera }
+import ./life/creatures { waking_seconds }
 import ./life/neighbours { Neighbour }
 import ./life/trees { Tree }
 import ./rules/calendar { days_per_year }
+import ./rules/carvings { Carving }
 import ./scene { Scene }
 import ./seasons
 import ./timeline { Timeline }
 import ./weather { Weather }
 
+// `awake` has how many seconds ago each carving came alive, or 0 if it hasn't yet.
 pub type World {
   pub timeline: Timeline,
   pub camera: Camera = Camera(),
   pub readonly follows_water: Bool = false,
   pub readonly trees: List<Tree> = trees.village_trees(),
   pub readonly neighbours: List<Neighbour>,
+  pub readonly awake: List<F32>,
   weather: Weather,
   time: F64 = 0.0,
 }
 
 pub fn World.new(seed: u32, day: Int) -> World {
   start = Timeline(seed, day)
+  awake = Carving.all.map(carving => if start.has_shown(carving) { waking_seconds } else { 0 })
   World {
+    awake,
     neighbours: neighbours.gather(start.level()),
     weather: seasons.weather_of(start),
     timeline: start,
@@ -43,6 +49,10 @@ pub fn World.step(edit self, seconds: F32, may_lean: Bool = true) {
   // People bustle when the years are flying.
   bustle = 1 + min(@timeline.slowed_speed() / 30, 4)
   for edit neighbour in @neighbours { neighbour.step(seconds * bustle, level) }
+
+  for index, carving in Carving.all {
+    if @awake[index] > 0 or @timeline.has_shown(carving) { @awake[index] += seconds }
+  }
 }
 
 fn World.years(self) -> F32 {

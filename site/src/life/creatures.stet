@@ -1,0 +1,113 @@
+// Once a carving has been whole, its likenesses slip off the wall and stay on as living things. The
+// time alone says where each one is.
+import gpu
+import graphics { RenderPass }
+import shading { Quad, Vec2, abs, cos, mix, modulo, sin, smoothstep, step, vec2, white }
+import ../carved/friezes { Frieze }
+import ../carved/motifs
+import ../layout { ground, half_width }
+import ../rules/carvings { Carving }
+import ../scene { Scene }
+import ../shapes { hash }
+
+// It takes this long to get from the wall to where it lives.
+pub const waking_seconds: F32 = 7
+
+// `size` is half of its span in meters, and `wingbeat` is in radians a second.
+data Nature { count: Size, size: F32, wingbeat: F32 = 0 }
+
+table nature(carving: Carving) -> Nature {
+  :stars       => Nature { count: 1, size: 1.1 }
+  :turtles     => Nature { count: 3, size: 0.55 }
+  :fish        => Nature { count: 9, size: 0.36 }
+  :lotuses     => Nature { count: 4, size: 0.36 }
+  :butterflies => Nature { count: 10, size: 0.3, wingbeat: 13 }
+  :dragonflies => Nature { count: 5, size: 0.32, wingbeat: 31 }
+  :cranes      => Nature { count: 7, size: 0.7, wingbeat: 3 }
+}
+
+pub fn swims(carving: Carving) -> Bool { carving is :fish | :turtles }
+
+pub data Creature { quad: Quad, opacity: F32 }
+
+// `awake` is how many seconds ago they left the wall.
+pub fn of(carving: Carving, awake: F32, scene: Scene) -> List<Creature> {
+  if awake == 0 { return [] }
+  (kind, carved) = (nature(carving), friezes.places(carving))
+  freedom = smoothstep(0, waking_seconds, awake)
+  List.filled_by(kind.count, index => {
+    start = carved[index % carved.size]
+    here = roam(carving, F32(index), scene.time, scene.level)
+    ahead = roam(carving, F32(index), scene.time + 0.1, scene.level)
+    course = if carving is :stars | :lotuses { start.across } else { ahead - here }
+    heading =
+      start.across.normalize_or_zero().mix(course.normalize_or_zero(), freedom).normalize_or_zero()
+    size = mix(start.down.length(), kind.size, smoothstep(0, waking_seconds / 2, awake))
+    wings = 0.72 + 0.28 * cos(kind.wingbeat * (scene.time + F32(index) * 0.3))
+    Creature {
+      quad: Quad {
+        center: start.center.mix(here, freedom),
+        across: heading * (size * motifs.width(carving) / 2),
+        down: heading.perpendicular() * (size * wings),
+      },
+      opacity: smoothstep(0, 1.5, awake) * presence(carving, freedom, scene),
+    }
+  })
+}
+
+// Swimmers hide in the mud when the water is low, and the moon is pale by day.
+fn presence(carving: Carving, freedom: F32, scene: Scene) -> F32 {
+  match carving {
+    :stars => mix(1, 0.2 + scene.weather.night * 0.8, freedom) * (1 - scene.weather.gloom())
+    :turtles | :fish | :lotuses => smoothstep(3.2, 4.5, scene.level)
+    :butterflies | :dragonflies => (1 - scene.weather.drought) * (1 - scene.weather.night)
+    :cranes => 1
+  }
+}
+
+// They keep clear of the waterline, where a carving may be whole. Only the lotuses float on it, by
+// the stairs.
+fn roam(carving: Carving, index: F32, time: F32, level: F32) -> Vec2 {
+  (luck, side) = (hash(index, F32(Int(carving))), modulo(index, 2) * 2 - 1)
+  phase = time * (0.7 + luck * 0.6) + luck * 400
+  match carving {
+    :stars => vec2(8.5, 35.6)
+    :turtles => swim(phase * 0.05, luck, level)
+    :fish => swim(phase * 0.13, luck, level)
+    :lotuses => vec2(side * (half_width(level) - 0.7 - index * 0.3) + sin(phase * 0.4) * 0.1, level)
+    :butterflies => vec2(
+      sin(phase * 0.04) * 30 + sin(phase * 1.3) * 0.4,
+      ground + 2.2 + sin(phase * 0.5) + sin(phase * 1.7) * 0.3,
+    )
+    :dragonflies => vec2(
+      sin((phase + sin(phase) * 0.9) * 0.16) * half_width(level),
+      level + 3.2 + sin(phase * 0.37) * 0.8,
+    )
+    :cranes => vec2(
+      modulo(time * 1.7, 130) - 65 - abs(index - 3) * 2,
+      35 + (index - 3) * 0.75 + sin(phase * 0.5) * 0.15,
+    )
+  }
+}
+
+fn swim(phase: F32, luck: F32, level: F32) -> Vec2 {
+  y = mix(0.9, max(level - 2.3, 1), 0.2 + luck * 0.6 + cos(phase) * 0.13 + sin(phase * 3.3) * 0.06)
+  vec2(sin(phase) * (half_width(y) - 1.3), y)
+}
+
+pub fn draw(edit pass: RenderPass, frieze: Frieze, awake: F32, scene: Scene) {
+  painted = frieze.painted
+  light = if frieze.carving == :stars { white } else { scene.daylight(1) }
+
+  // A floating lotus leaves its lower half to the water, as a carved one does.
+  lowest: F32 = if frieze.carving == :lotuses { scene.level } else { 0 }
+  pass.draw_quads(
+    gpu.Buffer.of(of(frieze.carving, awake, scene)),
+    :premultiplied,
+    creature => creature.quad,
+    (pixel, creature) => {
+      body = pixel.sample(painted, vec2(pixel.uv.x, 1 - abs(pixel.uv.y * 2 - 1)))
+      body * light.opaque() * (creature.opacity * step(lowest, pixel.position_2d().y))
+    },
+  )
+}

@@ -1,0 +1,10 @@
+test "the fish come alive only after the reflection has had its moment" {
+  var world = World(1, 0)
+  while world.timeline.honored is none { world.step(0.1) }
+  while world.timeline.honored == :fish {
+    expect world.awake == [0; 7]
+    world.step(0.1)
+  }
+
+  expect world.awake[Int(Carving.fish)] > 0 and world.awake.count(seconds => seconds > 0) == 1
+}
