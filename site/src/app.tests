@@ -224,3 +224,18 @@ test "living fish swim where they should, once the carved ones have been whole" 
   seen = color(tab, F64(deepest.quad.center.x), F64(deepest.quad.center.y))
   expect seen.r > 180 and seen.b < 100
 }
+
+test "at Diwali the sky is dark, and the lamps shine in the galleries and in the water" {
+  set_time_limit(5m)
+  tab = open_well("/?seed=1&day=330")
+  level = F64(World(1, 330).timeline.level())
+  expect brightness(color(tab, -3.0, 37.0)) < 70
+  expect brightness(color(tab, 1.8, 22.3)) > 190
+  expect color(tab, 1.8, 2.0 * level - 22.3).r > color(tab, 1.8, 2.0 * level - 23.2).r + 50
+}
+
+test "kites fly in winter" {
+  set_time_limit(5m)
+  tab = open_well("/?seed=1&day=390")
+  expect is_vivid(color(tab, 4.5, 35.9))
+}

@@ -5,6 +5,7 @@ import graphics { Frame, RenderPass, Texture }
 import shading { Camera2d, black, transparent }
 import ./carved/friezes { Frieze }
 import ./life/creatures
+import ./life/festivals
 import ./life/figures
 import ./life/trees { Grove }
 import ./rules/carvings { Carving }
@@ -60,6 +61,7 @@ fn Painter.render_mirror(
 
 fn Painter.draw_dry_things(self, edit pass: RenderPass, world: World, scene: Scene) {
   backdrop.draw_land(edit pass, scene)
+  festivals.draw_kites(edit pass, scene)
   Grove(world.trees, scene).draw(edit pass, scene)
   pavilions.draw(edit pass, scene)
   backdrop.draw_stonework(edit pass, scene)
@@ -67,6 +69,7 @@ fn Painter.draw_dry_things(self, edit pass: RenderPass, world: World, scene: Sce
   stains.draw(edit pass, world.timeline.marks, scene)
   walkers = world.neighbours.map(neighbour => figures.walking(neighbour, scene.years))
   figures.draw(edit pass, figures.sitting(scene) + walkers, scene)
+  festivals.draw_lamps(edit pass, scene)
   @draw_creatures(edit pass, world, scene)
 }
 

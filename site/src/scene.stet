@@ -28,5 +28,10 @@ pub fn Scene.daylight(self, sunlit: F32) -> Rgb {
   sky + sun * (sunlit * (1 - night) * (1 - gloom * 0.72))
 }
 
+// The same for what's in the well, which has its lamps at night.
+pub fn Scene.well_light(self, sunlit: F32) -> Rgb {
+  @daylight(sunlit) + rgb(0.3, 0.12, 0) * smoothstep(0.4, 0.9, @weather.night)
+}
+
 // This rises to 1 as the water comes to a ledge, wets its carving and brings out the old paint.
 pub fn Scene.wetting(self, ledge: F32) -> F32 { smoothstep(0.6, 0.03, (@level - ledge).abs()) }

@@ -24,7 +24,7 @@ pub fn name(well: Well) -> Str {
 pub fn weather_of(timeline: Timeline) -> Weather {
   today = todays_weather(timeline)
   fair = 1 - today.drought
-  blurred = Weather { ..today, cloud: 0.35 * fair, rain: today.rain / 3, night: 0 }
+  blurred = Weather { ..today, cloud: 0.35 * fair, rain: today.rain / 3, night: 0, breeze: 0 }
   today + (blurred - today) * smoothstep(10, 40, timeline.slowed_speed())
 }
 
@@ -40,6 +40,7 @@ fn todays_weather(timeline: Timeline) -> Weather {
     green: (0.12 + growth * 0.88) * (1 - drought),
     drought,
     night: smoothstep(-26, 0, day - nightfall) * smoothstep(15, 0, day - daybreak),
+    breeze: smoothstep(0, 14, day) * smoothstep(62, 45, day),
   }
 }
 

@@ -9,6 +9,7 @@ pub data Weather {
   green: F32 = 0.2,
   drought: F32 = 0,
   night: F32 = 0,
+  breeze: F32 = 0,
 }
 
 pub Weather is vector

@@ -73,7 +73,7 @@ pub fn Frieze.draw(self, edit pass: RenderPass, scene: Scene) {
       stone = pixel.sample(bare, pixel.uv).mix(pixel.sample(painted, pixel.uv), wetting)
       toward_sun = vec2(-0.025 / place.across.x, -0.04)
       shadow = pixel.sample_with_bias(bare, pixel.uv + toward_sun, 1).a * 0.6
-      light = scene.daylight(1).mix(white, wetting * 0.8) * (0.85 + mottle(at * 2) * 0.3)
+      light = scene.well_light(1).mix(white, wetting * 0.8) * (0.85 + mottle(at * 2) * 0.3)
       (stone.rgb() * light).with_alpha(max(stone.a, shadow))
     },
   )

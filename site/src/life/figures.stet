@@ -10,7 +10,7 @@ import ../scene { Scene }
 import ../shapes { disc, limb, oval, repeat }
 import ./neighbours { Neighbour }
 
-const dyes = [
+pub const dyes = [
   srgb(0xe02d4c), srgb(0xffb81f), srgb(0x2f6fe0), srgb(0xe8489e), srgb(0x19b08a), srgb(0xff7420),
   srgb(0x8d52d8),
 ]
@@ -120,7 +120,7 @@ fn Figure.color_at(self, place: Vec2, scene: Scene) -> Rgba {
     min(limb(at, shoulder, elbow, 0.05, 0.04), limb(at, elbow, hand, 0.04, 0.032)),
     skin,
   )
-  layers * scene.daylight(1).opaque() * @opacity
+  layers * scene.well_light(1).opaque() * @opacity
 }
 
 fn Figure.paint_legs(self, edit layers: Rgba, at: Vec2, hip: Vec2, scene: Scene) {

@@ -49,7 +49,7 @@ fn wall_at(at: Vec2, scene: Scene) -> Rgb {
 
   // The rim of the well throws a slanting shadow on the deeper storeys.
   in_sun = smoothstep(-2.5, 2.5, at.y - 13 + at.x * 0.55)
-  stone.color * scene.daylight(stone.sunlit * mix(0.6, 1, in_sun))
+  stone.color * scene.well_light(stone.sunlit * mix(0.6, 1, in_sun))
 }
 
 // Sandstone is laid down in beds, so its grain runs sideways.
@@ -135,5 +135,6 @@ fn stairs_at(at: Vec2, scene: Scene) -> Rgb {
   worn_top = smoothstep(0.2, 0.45, modulo(at.y, layout.step_rise))
   footing =
     blocks(at, vec2(1.1, 0.6), scene) * (0.62 - smoothstep(-0.5, 0, footing_distance(at)) * 0.15)
-  footing.mix(sandstone(at) * (0.85 + worn_top * 0.35), tread) * scene.daylight(0.9)
+  footing.mix(sandstone(at) * (0.85 + worn_top * 0.35), tread)
+    * scene.daylight(0.9).mix(scene.well_light(0.9), tread)
 }

@@ -34,7 +34,7 @@ pub fn draw(edit pass: RenderPass, scene: Scene) {
 }
 
 fn Pavilion.color_at(self, at: Vec2, scene: Scene) -> Rgba {
-  stone = masonry.sandstone(at + vec2(@x, 0)) * scene.daylight(1)
+  stone = masonry.sandstone(at + vec2(@x, 0)) * scene.well_light(1)
   pillar =
     masonry.pillar(vec2(repeat(at.x + bay_width / 2, bay_width), (at.y - plinth) * 0.88), scene)
   var layers = (stone * pillar.r).opaque()
