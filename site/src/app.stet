@@ -28,6 +28,13 @@ task find_gpu {
   }
 }
 
+task welcome {
+  run while @has_gpu == true
+
+  await sleep(1s)
+  toasts.show("Touch the sky, the water, a field or a carving.")
+}
+
 task play {
   run while @has_gpu == true and @screen is some(canvas)
 
@@ -60,7 +67,7 @@ view Page() {
       on.mount={@screen = element}
       on.pointerdown={@pointers.press(event)}
       on.pointermove={if @pointers.move(event) is some(motion) { visit.move_camera(motion) }}
-      on.pointerup={@pointers.lift(event)}
+      on.pointerup={if @pointers.lift(event) { visit.tap(event.x, event.y) }}
       on.pointercancel={@pointers.cancel(event)}
       on.wheel.prevent={visit.move_camera(gestures.wheel(event, always_zooms: true))}
     ></canvas>

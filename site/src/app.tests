@@ -239,3 +239,26 @@ test "kites fly in winter" {
   tab = open_well("/?seed=1&day=390")
   expect is_vivid(color(tab, 4.5, 35.9))
 }
+
+fn touch(tab: BrowserTab, x: F64, y: F64) {
+  tab.point_at(css("canvas"), 350.0 + x * 10.0, 387.0 - y * 10.0)
+  tab.pointer_down()
+  tab.pointer_up()
+}
+
+test "a touch ripples the water, plants a field, calls the rain or waits for a carving" {
+  set_time_limit(5m)
+  tab = open_well("/?seed=1&day=470")
+  expect bright_lines(row(tab, -3.0, 1.5, 60)) == 0 and row(tab, 7.0, 27.7, 20).count(is_leaf) == 0
+  touch(tab, 0.0, 1.5)
+  touch(tab, 8.0, 26.6)
+  touch(tab, 0.0, 34.0)
+  skip(tab, 400ms)
+  expect bright_lines(row(tab, -3.0, 1.5, 60)) >= 2 and row(tab, 7.0, 27.7, 20).count(is_leaf) > 5
+  expect bright_lines(row(tab, 0.0, 38.0, 100)) > 0
+
+  tab.set_gpu_drawing(false)
+  touch(tab, 0.0, 17.5)
+  wait(15s)
+  expect tab.texts(css(".whole b")) == ["Butterflies"]
+}

@@ -118,7 +118,9 @@ view Help() {
     <p>
       "The masons carved only half of everything, and left the rest to the water. Rain takes 24 days to sink to the well. The lowest carving needs a terrible drought, and the highest is whole once in a lifetime."
     </p>
-    <p>"Drag, pinch or scroll to look closer."</p>
+    <p>
+      "Touch the sky to call the rain, the water to drop a pebble, a field to plant a tree, or a carving to wait for it. Drag, pinch or scroll to look closer."
+    </p>
     <shortcuts.Sheet commands={commands}/>
     <footer>
       <button

@@ -35,7 +35,7 @@ pub fn Painter.draw(self, world: World, canvas: HTMLCanvasElement) {
     @draw_dry_things(edit pass, world, scene)
     water.draw_depths(edit pass, scene)
     @draw_creatures(edit pass, world, scene, underwater: true)
-    water.draw_reflection(edit pass, scene, mirror)
+    water.draw_reflection(edit pass, scene, mirror, world.ripples)
     rain.draw(edit pass, scene)
   })
 }

@@ -4,6 +4,7 @@ import widgets/toasts
 import ./address
 import ./rules/carvings { Carving }
 import ./timeline { Pace }
+import ./touch
 import ./world { World }
 
 pub var world =
@@ -29,6 +30,20 @@ pub fn step(seconds: F32) {
   @world.step(seconds, may_lean: not Window.matches_media("(prefers-reduced-motion: reduce)"))
   if @world.timeline.honored is some(carving) and honored_before != carving {
     toasts.show(caption(carving), duration: 7s)
+  }
+}
+
+// x and y are in the window's pixels.
+pub fn tap(x: F64, y: F64) {
+  at = @world.camera.place_under(x, y)
+  match touch.target_at(at, @world.timeline.level()) {
+    :sky => call_rain()
+    :land => if not @world.plant_tree(at) {
+      toasts.show("The fields have no room for another tree.")
+    }
+    :water => @world.drop_pebble(at)
+    :carving(carving) => wait_for(carving)
+    :bare_stone => {}
   }
 }
 

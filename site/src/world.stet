@@ -1,4 +1,5 @@
 // Everything that changes. None of it is on the GPU, so the years aren't lost if the GPU is.
+import shading { Vec2, vec2 }
 import ./camera { Camera }
 import ./life/creatures { waking_seconds }
 import ./life/neighbours { Neighbour }
@@ -6,6 +7,7 @@ import ./life/trees { Tree }
 import ./rules/calendar { days_per_year }
 import ./rules/carvings { Carving }
 import ./scene { Scene }
+import ./scenery/ripples { Ripples, Splash }
 import ./seasons
 import ./timeline { Timeline }
 import ./weather { Weather }
@@ -18,6 +20,7 @@ pub type World {
   pub readonly trees: List<Tree> = trees.village_trees(),
   pub readonly neighbours: List<Neighbour>,
   pub readonly awake: List<F32>,
+  pub readonly ripples: Ripples = Ripples(),
   weather: Weather,
   time: F64 = 0.0,
 }
@@ -38,6 +41,13 @@ pub fn World.toggle_following(edit self) {
   if @follows_water { @camera.hand_back() }
 }
 
+pub fn World.drop_pebble(edit self, at: Vec2) {
+  @ripples.add(Splash { at: vec2(at.x, @timeline.level() - at.y), time: F32(@time), strength: 1.6 })
+}
+
+// Returns false if there's no room.
+pub fn World.plant_tree(edit self, at: Vec2) -> Bool { trees.plant(edit @trees, at, @years()) }
+
 pub fn World.step(edit self, seconds: F32, may_lean: Bool = true) {
   @time += seconds
   @timeline.advance(seconds)
@@ -46,12 +56,23 @@ pub fn World.step(edit self, seconds: F32, may_lean: Bool = true) {
   @camera.step(seconds, level, leans)
   @weather += (seasons.weather_of(@timeline) - @weather) * min(seconds * 2.5, 1)
 
-  // People bustle when the years are flying.
-  bustle = 1 + min(@timeline.slowed_speed() / 30, 4)
-  for edit neighbour in @neighbours { neighbour.step(seconds * bustle, level) }
+  @move_neighbours(seconds)
 
   for index, carving in Carving.all {
     if @awake[index] > 0 or @timeline.has_shown(carving) { @awake[index] += seconds }
+  }
+}
+
+// People bustle when the years are flying.
+fn World.move_neighbours(edit self, seconds: F32) {
+  (level, bustle) = (@timeline.level(), 1 + min(@timeline.slowed_speed() / 30, 4))
+  for edit neighbour in @neighbours {
+    had_dipped = neighbour.stoop() == 1
+    neighbour.step(seconds * bustle, level)
+    if neighbour.stoop() == 1 and not had_dipped {
+      at = vec2(neighbour.side * (neighbour.distance - 0.7), 0)
+      @ripples.add(Splash { at, time: F32(@time), strength: 0.35 })
+    }
   }
 }
 

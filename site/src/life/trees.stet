@@ -30,6 +30,7 @@ const root_wood = srgb(0xb8946a)
 
 // Bough 1 is the trunk, and each bough n forks into 2n and 2n + 1.
 const bough_count = 64
+const most_trees = 24
 
 pub fn village_trees() -> List<Tree> {
   [
@@ -40,6 +41,18 @@ pub fn village_trees() -> List<Tree> {
     Tree { species: :neem, foot: vec2(29, ground), planted: -7 },
     Tree { species: :banyan, foot: vec2(-28, ground), planted: -12 },
   ]
+}
+
+// Returns false if the fields are full. The list is kept in order from far to near.
+pub fn plant(edit trees: List<Tree>, at: Vec2, year: F32) -> Bool {
+  if trees.size >= most_trees { return false }
+
+  // A tree only stands on the cut edge of the soil if its roots will miss the well.
+  nearest = if at.x.abs() > layout.half_width(ground) + 2 { ground } else { ground + 0.3 }
+  species = Species.all[trees.size % Species.all.size]
+  trees.push(Tree { species, foot: vec2(at.x, max(at.y, nearest)), planted: year })
+  trees.sort_by(tree => -tree.foot.y)
+  true
 }
 
 pub fn Grove.new(trees: [Tree], scene: Scene) -> Grove {

@@ -3,16 +3,19 @@
 import gpu
 import graphics { Fragment, RenderPass, Texture }
 import shading {
-  Camera2d, Quad, Rgb, Rgba, Vec2, exp, mix, noise, rgb, sin, smoothstep, srgb, vec2, white,
+  Camera2d, Quad, Rgb, Rgba, Vec2, exp, mix, noise, rgb, saturate, sin, smoothstep, srgb, vec2,
+  white,
 }
 import ../layout
 import ../scene { Scene }
 import ./masonry
+import ./ripples { Ripples }
 
 // The reflection has faded away at this depth, in meters.
 pub const mirror_depth: F32 = 5.5
 
 const shallow_green = srgb(0x2f9470)
+const ring_light = srgb(0xb4ecd8)
 const deep_green = srgb(0x0b4a44)
 
 // The view that sees, at each pixel, the place that's as far above the water as this one's is
@@ -47,16 +50,20 @@ pub fn draw_depths(edit pass: RenderPass, scene: Scene) {
   )
 }
 
-pub fn draw_reflection(edit pass: RenderPass, scene: Scene, mirror: Texture) {
+pub fn draw_reflection(edit pass: RenderPass, scene: Scene, mirror: Texture, rings: Ripples) {
   view = pass.camera
   pass.draw_quads(
     pool_quad(scene),
-    :alpha,
+    :premultiplied,
     quad => quad,
     (pixel, _) => {
       at = pixel.position_2d()
-      seen = mirror.sample((at + waver(at, scene) - view.top_left) / view.size)
+      tilt = rings.tilt_at(at, scene)
+      jolt = vec2(0.16, 0.1) * (tilt * smoothstep(0, 0.5, scene.level - at.y))
+      seen = mirror.sample((at + waver(at, scene) + jolt - view.top_left) / view.size)
       reflection(seen.rgb(), at, scene)
+          .mix((ring_light * scene.well_light(1)).opaque(), saturate(tilt * 0.4))
+        * cover(at, scene)
     },
   )
 }
@@ -96,5 +103,5 @@ fn reflection(seen: Rgb, at: Vec2, scene: Scene) -> Rgba {
   )
   green = shallow_green * scene.daylight(0.8) * (0.08 + depth * (0.05 + glint * 0.07))
   tint = rgb(0.8, 0.94, 0.88).mix(rgb(0.3, 0.7, 0.6), smoothstep(0.8, 3.5, depth))
-  (seen * tint + green).with_alpha(cover(at, scene) * smoothstep(mirror_depth - 0.3, 1.4, depth))
+  (seen * tint + green).opaque() * smoothstep(mirror_depth - 0.3, 1.4, depth)
 }

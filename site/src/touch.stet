@@ -1,0 +1,21 @@
+// What a tap lands on.
+import shading { Vec2, vec2 }
+import ./layout { frieze_height, ground, horizon, ledge_of }
+import ./rules/carvings { Carving }
+import ./scenery/masonry
+
+pub type Target = sky | land | water | carving(Carving) | bare_stone
+
+pub fn target_at(at: Vec2, level: F32) -> Target {
+  if at.y > horizon { return :sky }
+  if masonry.footing_distance(at) > 0 { return :land }
+  if masonry.shaft_distance(at) > 0 { return :bare_stone }
+  if at.y < level { return :water }
+  touched = Carving.all.first_where(carving => 0 <= at.y - ledge_of(carving) <= frieze_height)
+  if touched is some(carving) { :carving(carving) } else { :bare_stone }
+}
+
+expect target_at(vec2(0, 35), 10) == :sky
+expect target_at(each(vec2(0, 28), vec2(30, 20)), 10) == :land
+expect target_at(vec2(0, 14), 10) == :carving(:lotuses) and target_at(vec2(0, 14), 15) == :water
+expect target_at(each(vec2(0, 16), vec2(15, 14)), 10) == :bare_stone
