@@ -13,6 +13,7 @@ canvas:focus-visible { outline: none; }
 
 /* The panels lie over the soil, and let the pointer through to it between their buttons. */
 .ledges, .almanac { position: fixed; bottom: 1.25rem; pointer-events: none; text-shadow: 0 1px 3px #000, 0 0 12px #000a; }
+.ledges::before, .almanac::before { content: ""; position: absolute; inset: -0.8rem -1.5rem -2rem; z-index: -1; background: #0c0e0e88; filter: blur(22px); }
 .ledges button, .almanac button { pointer-events: auto; }
 .ledges p, .almanac p { margin: 0; color: #e6cfac; }
 h1, .almanac h2 { margin: 0; font-weight: 400; }
@@ -33,7 +34,7 @@ h1, .almanac h2 { margin: 0; font-weight: 400; }
 .almanac { right: 1.5rem; display: grid; justify-items: end; gap: 0.45rem; font-variant-numeric: lining-nums tabular-nums; }
 .almanac h2 { font-size: 2.2rem; line-height: 1; }
 .almanac .row { --gap: 0.4rem; }
-.almanac .row button, .almanac .segmented { background: #1c1310d8; }
+.almanac .row button, .almanac .segmented { background: #33261ee0; }
 .almanac button[aria-pressed="true"], .almanac .row button[aria-pressed="true"] { background: #e0a458; color: #21140f; }
 
 .zoom { position: fixed; top: 0; right: 0; width: 9rem; height: 3.2rem; pointer-events: none; opacity: 0.75; }

@@ -7,7 +7,7 @@ import extra/zoomable/zoom { Extent, Zoom }
 // These are in meters. A narrow window crops the sides of the picture, but only so far.
 const picture_height = 41.0
 const picture_width = 70.0
-const least_width = 34.0
+const least_width = 46.0
 const picture_middle = 18.2
 
 const leaning_scale = 1.8

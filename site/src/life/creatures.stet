@@ -55,10 +55,10 @@ pub fn of(carving: Carving, awake: F32, scene: Scene) -> List<Creature> {
   })
 }
 
-// Swimmers hide in the mud when the water is low, and the moon is pale by day.
+// Swimmers hide in the mud when the water is low, and the moon waits for night.
 fn presence(carving: Carving, freedom: F32, scene: Scene) -> F32 {
   match carving {
-    :stars => mix(1, 0.2 + scene.weather.night * 0.8, freedom) * (1 - scene.weather.gloom())
+    :stars => mix(1, scene.weather.night, freedom) * (1 - scene.weather.gloom())
     :turtles | :fish | :lotuses => smoothstep(3.2, 4.5, scene.level)
     :butterflies | :dragonflies => (1 - scene.weather.drought) * (1 - scene.weather.night)
     :cranes => 1
@@ -97,7 +97,7 @@ fn swim(phase: F32, luck: F32, level: F32) -> Vec2 {
 
 pub fn draw(edit pass: RenderPass, frieze: Frieze, awake: F32, scene: Scene) {
   painted = frieze.painted
-  light = if frieze.carving == :stars { white } else { scene.daylight(1) }
+  light = if frieze.carving == :stars { white } else { scene.well_light(1) }
 
   // A floating lotus leaves its lower half to the water, as a carved one does.
   lowest: F32 = if frieze.carving == :lotuses { scene.level } else { 0 }

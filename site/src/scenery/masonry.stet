@@ -132,9 +132,10 @@ pub fn shaft_distance(at: Vec2) -> F32 { max(abs(at.x) - layout.step_edge(at.y),
 
 fn stairs_at(at: Vec2, scene: Scene) -> Rgb {
   tread = scene.cover(shaft_distance(at) - 0.6)
+  lamplit = (0.35 + tread * 0.65) * smoothstep(-6, 1, at.y - scene.level)
   worn_top = smoothstep(0.2, 0.45, modulo(at.y, layout.step_rise))
   footing =
     blocks(at, vec2(1.1, 0.6), scene) * (0.62 - smoothstep(-0.5, 0, footing_distance(at)) * 0.15)
   footing.mix(sandstone(at) * (0.85 + worn_top * 0.35), tread)
-    * scene.daylight(0.9).mix(scene.well_light(0.9), tread)
+    * scene.daylight(0.9).mix(scene.well_light(0.9), lamplit)
 }

@@ -1,7 +1,7 @@
 // Three domed pavilions, which stand along the far rim of the well.
 import gpu
 import graphics { RenderPass }
-import shading { Quad, Rgba, Vec2, abs, saturate, sin, smoothstep, srgb, transparent, vec2 }
+import shading { Quad, Rgba, Vec2, abs, rgb, saturate, sin, smoothstep, srgb, transparent, vec2 }
 import ../layout { bay_width, ground }
 import ../scene { Scene }
 import ../shapes { box, limb, oval, repeat }
@@ -17,6 +17,7 @@ const pavilions = [
 ]
 
 const pennant = srgb(0xe8482a)
+const ruddiness = rgb(0.88, 0.74, 0.68)
 const plinth: F32 = 0.3
 const eaves: F32 = 2.25
 
@@ -34,10 +35,10 @@ pub fn draw(edit pass: RenderPass, scene: Scene) {
 }
 
 fn Pavilion.color_at(self, at: Vec2, scene: Scene) -> Rgba {
-  stone = masonry.sandstone(at + vec2(@x, 0)) * scene.well_light(1)
+  stone = masonry.sandstone(at + vec2(@x, 0)) * scene.well_light(1) * ruddiness
   pillar =
     masonry.pillar(vec2(repeat(at.x + bay_width / 2, bay_width), (at.y - plinth) * 0.88), scene)
-  var layers = (stone * pillar.r).opaque()
+  var layers = (stone * (pillar.r * (0.85 - at.y * 0.22))).opaque()
     * (pillar.a * scene.cover(max(abs(at.x) - @reach - 0.6, at.y - eaves)))
 
   // The dome is built up in rings, and is rounded by the light from the left.

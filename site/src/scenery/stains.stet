@@ -1,8 +1,7 @@
 // The weathering of the stone: flood lines, a damp band above the water, moss and rain streaks.
-// All of it darkens what's already drawn.
 import gpu
 import graphics { RenderPass }
-import shading { Quad, Rgb, Vec2, exp, modulo, noise, rgb, smoothstep, vec2, white }
+import shading { Quad, Rgb, Rgba, Vec2, exp, modulo, noise, rgb, smoothstep, vec2, white }
 import ../layout { ground, lowest_ledge, meters, storey_height }
 import ../rules/carvings { highest_ledge }
 import ../scene { Scene }
@@ -10,7 +9,8 @@ import ../shapes { mottle }
 import ../watermarks { Watermarks }
 import ./masonry
 
-const silt = rgb(0.26, 0.22, 0.17)
+const silt = rgb(0.07, 0.05, 0.02)
+const salt = rgb(0.85, 0.8, 0.66)
 const damp = rgb(0.5, 0.56, 0.5)
 const moss = rgb(0.3, 0.58, 0.22)
 const soot = rgb(0.42, 0.4, 0.42)
@@ -18,7 +18,11 @@ const soot = rgb(0.42, 0.4, 0.42)
 data FloodLine { y: F32, strength: F32 }
 
 pub fn draw(edit pass: RenderPass, marks: Watermarks, scene: Scene) {
-  damp_to = meters(marks.damp_to)
+  draw_weathering(edit pass, meters(marks.damp_to), scene)
+  draw_flood_lines(edit pass, marks, scene)
+}
+
+fn draw_weathering(edit pass: RenderPass, damp_to: F32, scene: Scene) {
   pass.draw_quads(
     gpu.Buffer.of([across_the_well(0, ground)]),
     :multiply,
@@ -28,14 +32,14 @@ pub fn draw(edit pass: RenderPass, marks: Watermarks, scene: Scene) {
       white.mix(weathering(at, damp_to, scene), exposure(at)).opaque()
     },
   )
+}
+
+fn draw_flood_lines(edit pass: RenderPass, marks: Watermarks, scene: Scene) {
   pass.draw_quads(
     gpu.Buffer.of(flood_lines(marks)),
-    :multiply,
+    :premultiplied,
     line => across_the_well(line.y - 0.7, line.y + 0.2),
-    (pixel, line) => {
-      at = pixel.position_2d()
-      white.mix(silt, line.darkness(at, scene) * exposure(at)).opaque()
-    },
+    (pixel, line) => line.color_at(pixel.position_2d(), scene),
   )
 }
 
@@ -56,11 +60,16 @@ fn across_the_well(bottom: F32, top: F32) -> Quad {
 
 fn exposure(at: Vec2) -> F32 { smoothstep(0, -0.4, masonry.footing_distance(at)) }
 
-// A line has a sharp top, and runs down the wall in drips.
-fn FloodLine.darkness(self, at: Vec2, scene: Scene) -> F32 {
+// A line is a pale crust of salt, with silt that runs down from it in drips.
+fn FloodLine.color_at(self, at: Vec2, scene: Scene) -> Rgba {
   below = @y - at.y + (noise(vec2(at.x * 1.5, @y * 9)) - 0.5) * 0.04
   drip = 0.03 + noise(vec2(at.x * 6, @y * 9)).powi(3) * 0.25 * @strength
-  scene.cover(-below) * exp(-max(below - 0.05, 0) / drip) * smoothstep(0.7, 0.4, below) * @strength
+  silted = scene.cover(-below) * exp(-max(below - 0.05, 0) / drip) * smoothstep(0.7, 0.4, below)
+  crust = scene.stroke(below + 0.025, 0.04) * mottle(vec2(at.x * 1.3, @y * 9)) * @strength * 0.6
+  color = (silt.opaque() * (silted * 0.8)).mix(salt.opaque(), crust) * scene.well_light(1).opaque()
+
+  // Old lines hardly show on wet stone, so they don't cut across a finished picture.
+  color * (@strength * exposure(at) * smoothstep(1.3, 2.2, @y - scene.level))
 }
 
 fn weathering(at: Vec2, damp_to: F32, scene: Scene) -> Rgb {

@@ -83,7 +83,7 @@ fn murk(at: Vec2, scene: Scene) -> Rgb {
   slant = at.x - depth * 0.35
   beams =
     noise(vec2(slant * 0.9, scene.time * 0.2)) * noise(vec2(slant * 0.3, scene.time * 0.13 + 9))
-  deep_green.mix(shallow_green, exp(depth * -0.16) * (0.6 + beams * 1.3)) * scene.daylight(0.8)
+  deep_green.mix(shallow_green, exp(depth * -0.16) * (0.6 + beams * 1.3)) * light(scene)
 }
 
 // How far the swell moves the reflection. It's nothing at the waterline, so the halves always meet.
@@ -94,14 +94,17 @@ fn waver(at: Vec2, scene: Scene) -> Vec2 {
     * (depth * (0.006 + depth * 0.006) * (1 + scene.weather.rain * 0.5))
 }
 
+// Bright stone is mirrored almost as it is. Where the stone is dark, the water's own green shows.
 fn reflection(seen: Rgb, at: Vec2, scene: Scene) -> Rgba {
   depth = scene.level - at.y
-  glint = smoothstep(
-    0.72,
-    0.95,
-    noise(vec2(at.x * 0.7 + scene.time * 0.15, depth * 9 - scene.time * 0.4)),
-  )
-  green = shallow_green * scene.daylight(0.8) * (0.08 + depth * (0.05 + glint * 0.07))
-  tint = rgb(0.8, 0.94, 0.88).mix(rgb(0.3, 0.7, 0.6), smoothstep(0.8, 3.5, depth))
+  clarity = smoothstep(0.05, 0.35, max(seen.r, seen.b * 4)) * smoothstep(4, 1, depth)
+  tint = rgb(0.26, 0.85, 0.75).mix(rgb(0.82, 0.94, 0.88), clarity)
+  swell = noise(vec2(at.x * 0.7 + scene.time * 0.15, depth * 9 - scene.time * 0.4))
+  glint = smoothstep(0.7, 0.95, swell) * smoothstep(0, 3, depth) * 0.22
+  waterline = scene.stroke(depth - 0.02, 0.03) * (1 - clarity)
+  green = shallow_green * light(scene) * (0.12 + depth * 0.03 + glint + waterline)
   (seen * tint + green).opaque() * smoothstep(mirror_depth - 0.3, 1.4, depth)
 }
+
+// The water keeps a little of its glow at night.
+fn light(scene: Scene) -> Rgb { scene.daylight(0.8).max(rgb(0.3, 0.28, 0.36)) }
