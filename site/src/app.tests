@@ -62,7 +62,7 @@ fn skip(tab: BrowserTab, time: Duration) {
 
 test "at the fans' ledge, the green water mirrors them into lotuses" {
   set_time_limit(5m)
-  tab = open_well("/?seed=1&day=235")
+  tab = open_well("/?seed=1&day=238")
   skip(tab, 2s)
   petal = color(tab, 0.0, 13.2 - 1.15)
   expect petal.r > petal.g + 30 and petal.b > petal.g
@@ -116,7 +116,7 @@ test "the first rain is seen as threads near the surface, well above the water t
 
 test "the camera leans in on a new carving, and a key takes it back out" {
   set_time_limit(5m)
-  tab = open_well("/?seed=1&day=235")
+  tab = open_well("/?seed=1&day=238")
   tab.set_reduced_motion(false)
   skip(tab, 3s)
   heart = tab.color_at(css("canvas"), 350.0, 204.0)
@@ -135,7 +135,7 @@ test "a carving is named, dated and announced once it has been whole" {
   set_time_limit(5m)
   tab = open_well("/?seed=1", is_drawn: false)
   tab.resize(1000, 600)
-  expect almanac(tab) == ["Year 1", "Summer · 9.3 m of water"]
+  expect almanac(tab) == ["Year 1", "Summer · 8.7 m of water"]
   expect carving_names(tab) == "Sails? Sprouts? Scallops? Fans? Ridges? Mounds? Thorns?"
 
   tab.click("Ridges?")
@@ -171,7 +171,7 @@ test "no cloud answers in the drought, but another well can be found" {
   tab.click("About the well")
   expect tab.is_visible("Well number 1")
   tab.click("Find another well")
-  expect almanac(tab) == ["Year 1", "Summer · 9.3 m of water"]
+  expect almanac(tab) == ["Year 1", "Summer · 8.7 m of water"]
 }
 
 fn is_leaf(seen: TestColor) -> Bool { seen.g > seen.r and seen.g > seen.b + 20 }

@@ -9,7 +9,7 @@ pub const soaking_days = 24
 
 // The story opens just before a monsoon, with the water a little below the fish.
 pub const first_day = 150
-const first_level = 9300
+const first_level = 8700
 
 // The top gallery has drains in its floor, which can carry off any rain but the great flood's.
 const drain_level = 22_100
