@@ -1,30 +1,12 @@
-import test_tabs { BrowserTab, TestColor, css, open_blank_tab, open_tab, wait }
+import test_tabs { css, open_tab, wait }
 import ./life/creatures
+import ./looking {
+  almanac, bright_lines, brightness, carving_names, color, difference, is_leaf, is_sandstone,
+  is_vivid, open_well, row, skip, touch,
+}
 import ./world { World }
 
 with test_tabs
-
-// At this size, the whole picture has ten pixels to a meter.
-fn open_well(address: Str, is_drawn: Bool = true) -> BrowserTab {
-  tab = open_blank_tab()
-  tab.add_gpu()
-  tab.resize(700, 410)
-  tab.set_frame_rate(10)
-  tab.set_reduced_motion(true)  // This keeps the camera from leaning in.
-  tab.visit(address)
-  tab.set_gpu_drawing(is_drawn)
-  wait(300ms)
-  tab
-}
-
-// The color at a place in the world, while the camera shows the whole picture.
-fn color(tab: BrowserTab, x: F64, y: F64) -> TestColor {
-  tab.color_at(css("canvas"), 350.0 + x * 10.0, 387.0 - y * 10.0)
-}
-
-fn brightness(seen: TestColor) -> Int { (seen.r + seen.g + seen.b) / 3 }
-
-fn is_sandstone(seen: TestColor) -> Bool { seen.r > 150 and seen.r > seen.g > seen.b }
 
 test "the first screen has a dome, pillars and stairs under a blue sky" {
   set_time_limit(5m)
@@ -48,18 +30,6 @@ test "a dry carving is bare stone, which stands out from its recess" {
   expect is_sandstone(fan) and brightness(fan) > brightness(recess) + 40
 }
 
-fn difference(a: TestColor, b: TestColor) -> Int {
-  max((a.r - b.r).abs(), max((a.g - b.g).abs(), (a.b - b.b).abs()))
-}
-
-// Lets time go by without drawing, which is far quicker, and then draws a frame.
-fn skip(tab: BrowserTab, time: Duration) {
-  tab.set_gpu_drawing(false)
-  wait(time)
-  tab.set_gpu_drawing(true)
-  wait(200ms)
-}
-
 test "at the fans' ledge, the green water mirrors them into lotuses" {
   set_time_limit(5m)
   tab = open_well("/?seed=1&day=238")
@@ -74,22 +44,6 @@ test "at the fans' ledge, the green water mirrors them into lotuses" {
 
   deep = color(tab, 0.0, 5.0)
   expect deep.g > deep.r + 30
-}
-
-// The colors along a row, a pixel apart.
-fn row(tab: BrowserTab, left: F64, y: F64, count: Size) -> List<TestColor> {
-  List.filled_by(count, index => color(tab, left + F64(index) / 10.0, y))
-}
-
-// How many pixels of a row are clearly brighter than those on both sides of them.
-fn bright_lines(colors: [TestColor]) -> Int {
-  var lines = 0
-  for index in 2..colors.size - 2 {
-    beside = max(brightness(colors[index - 2]), brightness(colors[index + 2]))
-    if brightness(colors[index]) > beside + 14 { lines += 1 }
-  }
-
-  lines
 }
 
 test "the monsoon clouds the sky, streaks it with rain, and turns the fields dark and green" {
@@ -126,10 +80,6 @@ test "the camera leans in on a new carving, and a key takes it back out" {
   skip(tab, 0s)
   expect difference(color(tab, 0.0, 13.25), heart) < 30
 }
-
-fn almanac(tab: BrowserTab) -> List<Text> { tab.texts(css(".almanac h2, .almanac p")) }
-
-fn carving_names(tab: BrowserTab) -> Text { tab.texts(css(".ledges b, .ledges i")).join(" ") }
 
 test "a carving is named, dated and announced once it has been whole" {
   set_time_limit(5m)
@@ -174,8 +124,6 @@ test "no cloud answers in the drought, but another well can be found" {
   expect almanac(tab) == ["Year 1", "Summer · 8.7 m of water"]
 }
 
-fn is_leaf(seen: TestColor) -> Bool { seen.g > seen.r and seen.g > seen.b + 20 }
-
 test "in fifty years, the banyan spreads over what was sky" {
   set_time_limit(5m)
   tab = open_well("/?seed=1")
@@ -194,11 +142,6 @@ test "the great flood leaves a line under the highest ledge" {
   tab.visit("/?seed=1&day={38 * 360 + 100}")
   wait(300ms)
   expect row(tab, 3.0, 23.95, 10).sum(brightness) / 10 < before - 40
-}
-
-// Nothing but cloth and brass is as strongly colored as this.
-fn is_vivid(seen: TestColor) -> Bool {
-  max(seen.r, max(seen.g, seen.b)) - min(seen.r, min(seen.g, seen.b)) > 130
 }
 
 test "a neighbour comes down and stoops at the water, and friends sit in a dry gallery" {
@@ -240,12 +183,6 @@ test "kites fly in winter" {
   expect is_vivid(color(tab, 4.5, 35.9))
 }
 
-fn touch(tab: BrowserTab, x: F64, y: F64) {
-  tab.point_at(css("canvas"), 350.0 + x * 10.0, 387.0 - y * 10.0)
-  tab.pointer_down()
-  tab.pointer_up()
-}
-
 test "a touch ripples the water, plants a field, calls the rain or waits for a carving" {
   set_time_limit(5m)
   tab = open_well("/?seed=1&day=470")
@@ -261,4 +198,32 @@ test "a touch ripples the water, plants a field, calls the rain or waits for a c
   touch(tab, 0.0, 17.5)
   wait(15s)
   expect tab.texts(css(".whole b")) == ["Butterflies"]
+}
+
+test "from the drought to the flood, each carving in turn is mirrored about its own ledge" {
+  set_time_limit(10m)
+  tab = open_well("/?seed=1&day=6150", is_drawn: false)
+  names = ["Moon and stars", "Turtles", "Fish", "Lotuses", "Butterflies", "Dragonflies", "Sails?"]
+  for storey, name in names {
+    tab.set_gpu_drawing(false)
+    tab.click(name)
+    while tab.attribute("Pause", "aria-pressed") != "true" { wait(1s) }
+    skip(tab, 0s)
+
+    ledge = 2.4 + F64(storey) * 3.6
+    (stone, water) = (row(tab, -2.45, ledge + 0.45, 30), row(tab, -2.45, ledge - 0.45, 30))
+    carved = stone.map(seen => brightness(seen) > 100)
+    reflected = water.map(seen => brightness(seen) > 100)
+    expect 3 <= carved.count(is_carved => is_carved) <= 27
+    expect List.filled_by(30, x => carved[x] == reflected[x]).count(agrees => agrees) >= 27
+  }
+}
+
+test "on a phone, the controls fit the screen and don't overlap" {
+  set_time_limit(5m)
+  tab = open_well("/?seed=1&day=18000", is_drawn: false)
+  tab.resize(390, 800)
+  (ledges, time) = (tab.bounding_box(css(".ledges ul")), tab.bounding_box(css(".almanac")))
+  expect not ledges.overlaps(time)
+  for box in [ledges, time] { expect box.x >= 0.0 and box.x + box.width <= 390.0 }
 }

@@ -1,7 +1,7 @@
 // How the sky and the land look.
 
 // Each of these runs from 0 to 1. `wet` is how dark the rain has made the ground, and `green` is
-// how well things are growing.
+// how well things are growing. `breeze` is the winter wind that lifts the kites.
 pub data Weather {
   cloud: F32 = 0.2,
   rain: F32 = 0,

@@ -1,0 +1,69 @@
+// Helpers for the page's tests, which open a well and look at it.
+import test_tabs { BrowserTab, TestColor, css, open_blank_tab, wait }
+
+// At this size, the whole picture has ten pixels to a meter.
+pub fn open_well(address: Str, is_drawn: Bool = true) -> BrowserTab {
+  tab = open_blank_tab()
+  tab.add_gpu()
+  tab.resize(700, 410)
+  tab.set_frame_rate(10)
+  tab.set_reduced_motion(true)  // This keeps the camera from leaning in.
+  tab.visit(address)
+  tab.set_gpu_drawing(is_drawn)
+  wait(300ms)
+  tab
+}
+
+// The color at a place in the world, while the camera shows the whole picture.
+pub fn color(tab: BrowserTab, x: F64, y: F64) -> TestColor {
+  tab.color_at(css("canvas"), 350.0 + x * 10.0, 387.0 - y * 10.0)
+}
+
+pub fn brightness(seen: TestColor) -> Int { (seen.r + seen.g + seen.b) / 3 }
+
+pub fn is_sandstone(seen: TestColor) -> Bool { seen.r > 150 and seen.r > seen.g > seen.b }
+
+pub fn difference(a: TestColor, b: TestColor) -> Int {
+  max((a.r - b.r).abs(), max((a.g - b.g).abs(), (a.b - b.b).abs()))
+}
+
+// Lets time go by without drawing, which is far quicker, and then draws a frame.
+pub fn skip(tab: BrowserTab, time: Duration) {
+  tab.set_gpu_drawing(false)
+  wait(time)
+  tab.set_gpu_drawing(true)
+  wait(200ms)
+}
+
+// The colors along a row, a pixel apart.
+pub fn row(tab: BrowserTab, left: F64, y: F64, count: Size) -> List<TestColor> {
+  List.filled_by(count, index => color(tab, left + F64(index) / 10.0, y))
+}
+
+// How many pixels of a row are clearly brighter than those on both sides of them.
+pub fn bright_lines(colors: [TestColor]) -> Int {
+  var lines = 0
+  for index in 2..colors.size - 2 {
+    beside = max(brightness(colors[index - 2]), brightness(colors[index + 2]))
+    if brightness(colors[index]) > beside + 14 { lines += 1 }
+  }
+
+  lines
+}
+
+pub fn almanac(tab: BrowserTab) -> List<Text> { tab.texts(css(".almanac h2, .almanac p")) }
+
+pub fn carving_names(tab: BrowserTab) -> Text { tab.texts(css(".ledges b, .ledges i")).join(" ") }
+
+pub fn is_leaf(seen: TestColor) -> Bool { seen.g > seen.r and seen.g > seen.b + 20 }
+
+// Nothing but cloth and brass is as strongly colored as this.
+pub fn is_vivid(seen: TestColor) -> Bool {
+  max(seen.r, max(seen.g, seen.b)) - min(seen.r, min(seen.g, seen.b)) > 130
+}
+
+pub fn touch(tab: BrowserTab, x: F64, y: F64) {
+  tab.point_at(css("canvas"), 350.0 + x * 10.0, 387.0 - y * 10.0)
+  tab.pointer_down()
+  tab.pointer_up()
+}
