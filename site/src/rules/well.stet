@@ -75,7 +75,14 @@ pub fn Well.pass_day(edit self, has_shower: Bool) {
 
   // Only the rain that has sunk all the way can lift the water.
   claim @level == old @next_level() and @level <= old @level + arriving
+  claim if arriving >= 70 and old @level < drain_level { @level > old @level }
+  claim if arriving == 0 and old @level >= lowest_ledge + 150 { @level < old @level }
   claim @fallen == old @fallen + @soil[0] and @drained >= old @drained
+
+  // The water never skips a carving.
+  claim every carving: Carving {
+    not (min(old @level, @level) < carving.ledge() < max(old @level, @level))
+  }
 
   // Nothing but the drought brings the water down to the lowest carving.
   claim if @is_whole(:stars) and not old @is_whole(:stars) {
@@ -107,13 +114,6 @@ pub fn Well.pass_day(edit self, has_shower: Bool) {
 // A ledge is a broad shelf that takes the rest of a day to flood or to drain, so the water stops at
 // each one that it comes to.
 fn level_after(level: Level, arriving: Rain, is_parched: Bool) -> Level {
-  claim every carving: Carving {
-    not (min(level, result) < carving.ledge() < max(level, result))
-  }
-
-  claim if arriving == 0 and level >= lowest_ledge + 150 { result < level }
-  claim if arriving >= 70 and level < drain_level { result > level }
-
   // Deeper water presses harder on the joints, and leaks faster. When it's low, the village draws
   // sparingly, but in the drought it has no choice.
   usual_loss = min(8 + level / 420, (level - lowest_ledge) / 150)
