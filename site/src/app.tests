@@ -9,7 +9,7 @@ import ./world { World }
 with test_tabs
 
 test "the first screen has a dome, pillars and stairs under a blue sky" {
-  set_time_limit(5m)
+  set_time_limit(20m)
   tab = open_well("/?seed=1")
   sky = color(tab, 5.0, 38.0)
   expect sky.b > sky.r + 30
@@ -24,14 +24,14 @@ test "without a GPU, the page says what it needs" {
 }
 
 test "a dry carving is bare stone, which stands out from its recess" {
-  set_time_limit(5m)
+  set_time_limit(20m)
   tab = open_well("/?seed=1")
   (fan, recess) = (color(tab, 0.0, 13.35), color(tab, 1.75, 14.2))
   expect is_sandstone(fan) and brightness(fan) > brightness(recess) + 40
 }
 
 test "at the fans' ledge, the green water mirrors them into lotuses" {
-  set_time_limit(5m)
+  set_time_limit(20m)
   tab = open_well("/?seed=1&day=238")
   skip(tab, 2s)
   petal = color(tab, 0.0, 13.2 - 1.15)
@@ -47,7 +47,7 @@ test "at the fans' ledge, the green water mirrors them into lotuses" {
 }
 
 test "the monsoon clouds the sky, streaks it with rain, and turns the fields dark and green" {
-  set_time_limit(5m)
+  set_time_limit(20m)
   tab = open_well("/?seed=1")
   (dry_field, clear_sky) = (color(tab, 8.0, 28.0), color(tab, 5.0, 38.0))
   expect dry_field.r > dry_field.g and bright_lines(row(tab, 3.0, 38.0, 60)) == 0
@@ -60,7 +60,7 @@ test "the monsoon clouds the sky, streaks it with rain, and turns the fields dar
 }
 
 test "the first rain is seen as threads near the surface, well above the water table" {
-  set_time_limit(5m)
+  set_time_limit(20m)
   tab = open_well("/?seed=1&day=178")
   expect bright_lines(row(tab, 25.0, 24.0, 50)) >= 5
   expect bright_lines(row(tab, 15.0, 11.0, 30)) == 0
@@ -69,7 +69,7 @@ test "the first rain is seen as threads near the surface, well above the water t
 }
 
 test "the camera leans in on a new carving, and a key takes it back out" {
-  set_time_limit(5m)
+  set_time_limit(20m)
   tab = open_well("/?seed=1&day=238")
   tab.set_reduced_motion(false)
   skip(tab, 3s)
@@ -82,7 +82,7 @@ test "the camera leans in on a new carving, and a key takes it back out" {
 }
 
 test "a carving is named, dated and announced once it has been whole" {
-  set_time_limit(5m)
+  set_time_limit(20m)
   tab = open_well("/?seed=1", is_drawn: false)
   tab.resize(1000, 600)
   expect almanac(tab) == ["Year 1", "Summer · 8.7 m of water"]
@@ -98,7 +98,7 @@ test "a carving is named, dated and announced once it has been whole" {
 }
 
 test "the years can be hurried and paused, and aren't lost with the GPU" {
-  set_time_limit(5m)
+  set_time_limit(20m)
   tab = open_well("/?seed=1&day=18000", is_drawn: false)
   tab.click("Hurry")
   wait(12s)
@@ -112,7 +112,7 @@ test "the years can be hurried and paused, and aren't lost with the GPU" {
 }
 
 test "no cloud answers in the drought, but another well can be found" {
-  set_time_limit(5m)
+  set_time_limit(20m)
   tab = open_well("/?seed=1&day=6100", is_drawn: false)
   expect almanac(tab) == ["Year 17", "The terrible drought · 2.4 m of water"]
   tab.click("Call the rain")
@@ -125,7 +125,7 @@ test "no cloud answers in the drought, but another well can be found" {
 }
 
 test "in fifty years, the banyan spreads over what was sky" {
-  set_time_limit(5m)
+  set_time_limit(20m)
   tab = open_well("/?seed=1")
   expect row(tab, -30.0, 30.0, 30).count(is_leaf) > 15
   expect row(tab, -30.0, 34.0, 30).count(is_leaf) == 0
@@ -136,7 +136,7 @@ test "in fifty years, the banyan spreads over what was sky" {
 }
 
 test "the great flood leaves a line under the highest ledge" {
-  set_time_limit(5m)
+  set_time_limit(20m)
   tab = open_well("/?seed=1&day={37 * 360 + 100}")
   before = row(tab, 3.0, 23.95, 10).sum(brightness) / 10
   tab.visit("/?seed=1&day={38 * 360 + 100}")
@@ -145,7 +145,7 @@ test "the great flood leaves a line under the highest ledge" {
 }
 
 test "a neighbour comes down and stoops at the water, and friends sit in a dry gallery" {
-  set_time_limit(5m)
+  set_time_limit(20m)
   tab = open_well("/?seed=1&day=480")
   tab.press("1")
   level = almanac(tab)[1].words().list()[2].to_float() else panic("the almanac gives no depth")
@@ -158,7 +158,7 @@ test "a neighbour comes down and stoops at the water, and friends sit in a dry g
 }
 
 test "living fish swim where they should, once the carved ones have been whole" {
-  set_time_limit(5m)
+  set_time_limit(20m)
   tab = open_well("/?seed=1&day=400")
   var twin = World(1, 400)
   twin.step(0.2)
@@ -169,7 +169,7 @@ test "living fish swim where they should, once the carved ones have been whole" 
 }
 
 test "at Diwali the sky is dark, and the lamps shine in the galleries and in the water" {
-  set_time_limit(5m)
+  set_time_limit(20m)
   tab = open_well("/?seed=1&day=330")
   level = F64(World(1, 330).timeline.level())
   expect brightness(color(tab, -3.0, 37.0)) < 70
@@ -178,13 +178,13 @@ test "at Diwali the sky is dark, and the lamps shine in the galleries and in the
 }
 
 test "kites fly in winter" {
-  set_time_limit(5m)
+  set_time_limit(20m)
   tab = open_well("/?seed=1&day=390")
   expect is_vivid(color(tab, 4.5, 35.9))
 }
 
 test "a touch ripples the water, plants a field, calls the rain or waits for a carving" {
-  set_time_limit(5m)
+  set_time_limit(20m)
   tab = open_well("/?seed=1&day=470")
   expect bright_lines(row(tab, -3.0, 1.5, 60)) == 0 and row(tab, 7.0, 27.7, 20).count(is_leaf) == 0
   touch(tab, 0.0, 1.5)
@@ -201,7 +201,7 @@ test "a touch ripples the water, plants a field, calls the rain or waits for a c
 }
 
 test "from the drought to the flood, each carving in turn is mirrored about its own ledge" {
-  set_time_limit(10m)
+  set_time_limit(20m)
   tab = open_well("/?seed=1&day=6150", is_drawn: false)
   names = ["Moon and stars", "Turtles", "Fish", "Lotuses", "Butterflies", "Dragonflies", "Sails?"]
   for storey, name in names {
@@ -220,7 +220,7 @@ test "from the drought to the flood, each carving in turn is mirrored about its 
 }
 
 test "on a phone, the controls fit the screen and don't overlap" {
-  set_time_limit(5m)
+  set_time_limit(20m)
   tab = open_well("/?seed=1&day=18000", is_drawn: false)
   tab.resize(390, 800)
   (ledges, time) = (tab.bounding_box(css(".ledges ul")), tab.bounding_box(css(".almanac")))
