@@ -30,10 +30,20 @@ pub fn Climate.drought_start(self) -> Int { (@drought_year - 1) * days_per_year 
 pub fn Climate.flood_start(self) -> Int { @flood_year * days_per_year + monsoon_start + 20 }
 
 pub fn Climate.is_drought(self, day: Day) -> Bool {
+  // It takes all of its own year, and no other year's monsoon.
+  spec year = day_of_lifetime(day) / days_per_year
+  claim if year == @drought_year { result }
+  claim if result and year != @drought_year {
+    (year - @drought_year).abs() == 1 and not (monsoon_start < day_of_year(day) < monsoon_end)
+  }
+
   0 <= day_of_lifetime(day) - @drought_start() < drought_days
 }
 
 pub fn Climate.is_flood(self, day: Day) -> Bool {
+  claim if result { day_of_lifetime(day) / days_per_year == @flood_year }
+  claim if result { monsoon_start < day_of_year(day) < monsoon_end }
+
   0 <= day_of_lifetime(day) - @flood_start() < flood_days
 }
 
@@ -41,7 +51,12 @@ pub fn Climate.is_flood(self, day: Day) -> Bool {
 pub fn Climate.rain_on(self, day: Day, has_shower: Bool) -> Rain {
   claim if @is_drought(day) { result == 0 }
   claim if @is_flood(day) { result == flood_rain } else { result <= heaviest_ordinary_rain }
-  claim if has_shower and not @is_drought(day) { result > 0 }
+  claim if has_shower and not @is_drought(day) { result >= 170 }
+
+  // Left alone, it rains on every day of a monsoon that hasn't failed, and on no other.
+  claim if not has_shower {
+    (result > 0) == (monsoon_start < day_of_year(day) < monsoon_end and not @is_drought(day))
+  }
 
   if @is_drought(day) { return 0 }
   if @is_flood(day) { return flood_rain }

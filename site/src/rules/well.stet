@@ -70,7 +70,7 @@ pub fn Well.pass_day(edit self, has_shower: Bool) {
   claim @day == old @day + 1 and @climate == old @climate
 
   // The day's rain goes into the top of the soil, and the rest sinks by a day.
-  claim @soil[0] == @climate.rain_on(old @day, has_shower)
+  claim @soil.size == 24 and @soil[0] == @climate.rain_on(old @day, has_shower)
   claim every age in 1..soaking_days { @soil[age] == (old @soil)[age - 1] }
 
   // Only the rain that has sunk all the way can lift the water.
@@ -78,6 +78,21 @@ pub fn Well.pass_day(edit self, has_shower: Bool) {
   claim if arriving >= 70 and old @level < drain_level { @level > old @level }
   claim if arriving == 0 and old @level >= lowest_ledge + 150 { @level < old @level }
   claim @fallen == old @fallen + @soil[0] and @drained >= old @drained
+
+  // All of that rain counts, less a leak of at most 65 mm, unless a ledge stops the water first.
+  // Above 22.1 m, the drains may take 300 mm more, and at the highest ledge the well spills over.
+  claim if not (is_ledge(@level) and @level > old @level) {
+    @level >= min(old @level + arriving - 65, 22_100)
+      and @level >= min(old @level + arriving - 365, highest_ledge)
+  }
+
+  // Above the turtles, the leak is at least 20 mm.
+  claim if old @level > Carving.turtles.ledge() and not (is_ledge(@level) and @level < old @level) {
+    @level <= old @level + arriving - 20
+  }
+
+  // Whatever the weather, the water never leaps or plunges.
+  claim -365 <= @level - old @level <= 480
 
   // The water never skips a carving.
   claim every carving: Carving {
@@ -122,6 +137,22 @@ fn level_after(level: Level, arriving: Rain, is_parched: Bool) -> Level {
   overflow = (filled - drain_level).clamp(0, heaviest_ordinary_rain)
   (filled - overflow).clamp(carvings.ledge_below(level), carvings.ledge_above(level))
 }
+
+// Of two wells that differ only in their soil, the one with more rain arriving gains all of the
+// difference, unless a ledge or the drains get in the way. It never ends up lower.
+pub proof fn more_rain_lifts_the_water_more(drier: Well, wetter: Well) {
+  require (drier.climate, drier.day, drier.level) == (wetter.climate, wetter.day, wetter.level)
+
+  spec extra = wetter.soil[soaking_days - 1] - drier.soil[soaking_days - 1]
+  spec low = drier.next_level()
+  spec high = wetter.next_level()
+  claim if extra >= 0 { low <= high <= low + extra }
+  claim if extra >= 0 and high < drain_level and not is_ledge(low) and not is_ledge(high) {
+    high == low + extra
+  }
+}
+
+spec fn is_ledge(level: Int) -> Bool { Carving.all.any(carving => carving.ledge() == level) }
 
 // ## What every well does in the end
 
