@@ -104,6 +104,11 @@ pub fn Well.pass_day(edit self, has_shower: Bool) {
     @climate.is_drought(old @day - soaking_days)
   }
 
+  // The water leaves the highest carving on one day of each lifetime, and on no other. So it's
+  // completed exactly once in each.
+  claim (old @is_whole(:cranes) and not @is_whole(:cranes))
+    == (days_felt(@climate.flood_start(), old @day) == flood_days)
+
   // A carving is recorded on the first day that it's whole, and on no other.
   claim every carving: Carving {
     if @is_whole(carving) and (old self).first_whole_on(carving) is none {
@@ -165,6 +170,16 @@ pub proof fn the_highest_is_whole_in_one_year_of_a_lifetime(well: Well) {
   claim if well.is_whole(:cranes) {
     day_of_lifetime(well.day) / days_per_year == well.climate.flood_year
   }
+}
+
+// The water goes from the lowest ledge to the highest in every lifetime, and not only the first.
+// Since it skips none, no carving is ever waited for in vain.
+pub proof fn every_lifetime_has_both_extremes(well: Well) {
+  spec lowest_day = well.climate.drought_start() + drought_days + soaking_days
+  spec highest_day = well.climate.flood_start() + flood_days + soaking_days
+  claim first_day < lowest_day < highest_day < 46 * days_per_year
+  claim if day_of_lifetime(well.day) == lowest_day { well.is_whole(:stars) }
+  claim if day_of_lifetime(well.day) == highest_day { well.is_whole(:cranes) }
 }
 
 // ## The timetable that those proofs rest on

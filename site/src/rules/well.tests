@@ -39,6 +39,25 @@ test "the highest carving is completed once in a lifetime" (seed: u32, has_showe
   expect times == 1
 }
 
+// The showers come round in the same pattern again and again.
+test "with any showers, three lifetimes each show every carving, and the highest once" (
+  seed: u32,
+  showers: List<Bool>,
+) {
+  set_time_limit(2m)
+  var well = Well(seed)
+  for lifetime in 1..=3 {
+    var times = [0; 7]
+    while well.day < lifetime * 60 * 360 {
+      before = well.level
+      well.pass_day(not showers.is_empty() and showers[well.day % showers.size])
+      if well.level != before and well.level % 3600 == 2400 { times[well.level / 3600] += 1 }
+    }
+
+    expect times.all(count => count > 0) and times[6] == 1
+  }
+}
+
 test "the lotuses open in most years, and the carvings are rarer the farther they are from them" {
   counts =
     Carving.all.map(carving => [1, 2, 3, 4].sum(seed => years_whole(u32(seed), carving).size))
