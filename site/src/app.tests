@@ -1,4 +1,4 @@
-import test_tabs { css, open_tab, wait }
+import test_tabs { becomes_true, css, open_tab, wait }
 import ./life/creatures
 import ./looking {
   almanac, bright_lines, brightness, carving_names, color, difference, is_leaf, is_sandstone,
@@ -95,6 +95,19 @@ test "a carving is named, dated and announced once it has been whole" {
   expect carving_names(tab) == "Sails? Sprouts? Scallops? Fans? Fish Mounds? Thorns?"
   expect tab.texts(css(".whole small")) == ["year 1"]
   expect tab.attribute("Pause", "aria-pressed") == "true"
+}
+
+test "on the way to the cranes, the fish get their seven seconds, though the rain is called" {
+  set_time_limit(20m)
+  tab = open_well("/?seed=1", is_drawn: false)
+  tab.click("Sails?")
+  expect becomes_true(15s, () => tab.is_visible("The ridges become fish."))
+  tab.click("Call the rain")
+  wait(6500ms)
+  expect tab.texts(css(".whole b")) == ["Fish"]
+
+  wait(1s)
+  expect tab.count(css(".whole")) == 0 and tab.attribute("Sails?", "aria-pressed") == "true"
 }
 
 test "the years can be hurried and paused, and aren't lost with the GPU" {

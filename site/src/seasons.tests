@@ -26,3 +26,13 @@ test "night doesn't flash by in a hurry" {
     expect weather_of(timeline).night == 0
   }
 }
+
+test "the seasons stop blurring as soon as the viewer stops a hurry at a whole carving" {
+  var timeline = on_day(76 * 360)
+  timeline.set_pace(:hurrying)
+  while timeline.well.day < 77 * 360 + 25 { timeline.advance(0.02) }
+  expect timeline.whole() == :stars and weather_of(timeline).breeze == 0
+
+  timeline.wait_for(:stars)
+  expect weather_of(timeline).breeze == 1
+}

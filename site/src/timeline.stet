@@ -32,6 +32,8 @@ pub type Timeline {
   rest: F32 = 0,
   shower_end: Day = 0,
 }
+  // While time rests at a carving, that carving is whole and the days stand still.
+  claim if @honored is some(carving) { @whole() == carving and @rest > 0 and @speed == 0 }
 
 // The days before `day` pass at once.
 pub fn Timeline.new(seed: u32, day: Int) -> Timeline {
@@ -43,23 +45,30 @@ pub fn Timeline.new(seed: u32, day: Int) -> Timeline {
 // ## What the viewer can do
 
 pub fn Timeline.set_pace(edit self, pace: Pace) {
+  claim identical(@well, old @well)
+  claim if pace == :paused { @honored == old @honored and identical(@rest, old @rest) }
+
   (@pace, @awaited) = (pace, none)
   if pace != :paused { @end_rest() }
 }
 
 // Lets the years fly until this carving is whole, and pauses there.
 pub fn Timeline.wait_for(edit self, carving: Carving) {
-  if @whole() == carving {
-    (@pace, @awaited, @honored, @rest) = (:paused, none, carving, long_rest)
-  } else {
-    @awaited = carving
-    @end_rest()
-  }
+  claim identical(@well, old @well)
+  claim @awaited == carving or (@honored == carving and @pace == :paused and @awaited is none)
+
+  @awaited = carving
+  if @whole() == carving { @rest_at(carving, true) } else { @end_rest() }
 }
 
 // Returns false in the drought, when no cloud answers. Rain needs days to fall in, so this ends a
 // pause.
 pub fn Timeline.call_shower(edit self) -> Bool {
+  claim result == not @well.climate.is_drought(@well.day)
+
+  // It neither cuts a rest short nor ends a wait.
+  claim identical(self, Timeline { ..old self, shower_end: @shower_end, pace: @pace })
+
   if @well.climate.is_drought(@well.day) { return false }
   @shower_end = @well.day + shower_days
   if @pace == :paused { @pace = :flowing }
@@ -99,6 +108,27 @@ fn Timeline.has_shower(self) -> Bool { @well.day < @shower_end }
 // ## Passing time
 
 pub fn Timeline.advance(edit self, seconds: F32) {
+  // However many days go by at once, they stop on the first that shows a new carving.
+  claim every carving: Carving {
+    if (old @well).first_whole_on(carving) is none and @well.first_whole_on(carving) is some(day) {
+      day == @well.day and @honored == carving and @rest == 7
+    }
+  }
+
+  // Nothing then moves until the rest has been used up.
+  claim if old @rest > seconds {
+    identical(self, Timeline { ..old self, rest: old @rest - seconds })
+  }
+
+  // A wait ends only by pausing at its carving, and the water doesn't get past that before it does.
+  claim if old @awaited is some(carving) {
+    if @awaited == carving {
+      is_short_of(carving, old @well.level, @well.level)
+    } else {
+      @awaited is none and @honored == carving and @pace == :paused
+    }
+  }
+
   if @rest > seconds {
     @rest -= seconds
     return
@@ -119,6 +149,11 @@ pub fn Timeline.advance(edit self, seconds: F32) {
     unspent = max(unspent - (1 - @fraction) / rate, 0)
     @finish_day()
   }
+}
+
+// Whether water that has moved between these levels has yet to come to a carving's ledge.
+spec fn is_short_of(carving: Carving, from: Int, to: Int) -> Bool {
+  not (from < carving.ledge() <= to or to <= carving.ledge() < from)
 }
 
 fn Timeline.end_rest(edit self) { (@rest, @honored) = (0, none) }
@@ -147,23 +182,32 @@ pub fn Timeline.slowed_speed(self) -> F32 {
 }
 
 fn Timeline.finish_day(edit self) {
+  proved require @honored is none
+
+  // This is settled first, since a carving is no longer new once the day has passed.
   next_level = @well.next_level()
-  reached = Carving.all.first_where(carving => carving.ledge() == next_level)
-  if reached is some(carving) and next_level != @well.level and @slows_for(carving) {
-    @rest_at(carving)
-  }
+  stop = Carving.all.first_where(carving => {
+    carving.ledge() == next_level and next_level != @well.level and @slows_for(carving)
+  })
+
+  is_honored = stop is some(carving) and @honors(carving)
 
   @pass_day()
+  if stop is some(carving) { @rest_at(carving, is_honored) }
 }
 
 fn Timeline.pass_day(edit self) {
+  proved require @honored is none
+
   @well.pass_day(@has_shower())
   @marks.note(@well)
   @fraction = 0
 }
 
-fn Timeline.rest_at(edit self, carving: Carving) {
+fn Timeline.rest_at(edit self, carving: Carving, is_honored: Bool) {
+  proved require @whole() == carving
+
   (@speed, @rest) = (0, short_rest)
-  if @honors(carving) { (@honored, @rest) = (carving, long_rest) }
+  if is_honored { (@honored, @rest) = (carving, long_rest) }
   if @awaited == carving { (@awaited, @pace) = (none, :paused) }
 }

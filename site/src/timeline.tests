@@ -27,6 +27,19 @@ test "waiting for a carving pauses with the water exactly at its ledge" (
   expect timeline.whole() == carving and timeline.level() == ledge_of(carving)
 }
 
+test "from any day, a wait ends on the very next day that its carving is whole" (
+  seed: u32,
+  day: u16,
+  carving: Carving,
+) {
+  set_time_limit(2m)
+  var timeline = Timeline(seed, day), unwatched = Well(seed)
+  while unwatched.day < day or not unwatched.is_whole(carving) { unwatched.pass_day(false) }
+  timeline.wait_for(carving)
+  run_for(edit timeline, 300)
+  expect timeline.well == unwatched and timeline.level() == ledge_of(carving)
+}
+
 test "even in a hurry, time rests for seven seconds at each new carving" {
   var timeline = Timeline(each(1, 2, 3), 0), steps_whole = [0; 7]
   timeline.set_pace(:hurrying)
@@ -63,4 +76,79 @@ test "no shower comes in the drought" {
   var timeline = Timeline(1, Well(1).climate.drought_year * 360 + 200)
   expect not timeline.call_shower()
   expect timeline.rain() == 0
+}
+
+// ## A viewer who won't leave it alone
+
+type Whim = set_pace(Pace) | wait_for(Carving) | call_shower
+type Whims = List<(Whim, u8)> where it.size <= 12
+
+// `steps_whole` has how many steps each carving stayed whole when it was first seen, counting only
+// those before the viewer chose to move on from it.
+data Visit {
+  timeline: Timeline,
+  steps_whole: [Int; 7] = [0; 7],
+  has_moved_on: [Bool; 7] = [false; 7],
+}
+
+// This goes by the height of the water on the screen, and not by what the timeline says it honors.
+fn Visit.new_carving(self) -> Carving? {
+  Carving.all.first_where(carving => {
+    @timeline.well.first_whole_on(carving) == @timeline.well.day
+      and @timeline.fraction == 0
+      and @timeline.level() == ledge_of(carving)
+  })
+}
+
+fn Visit.step(edit self) {
+  @timeline.advance(0.1)
+  if @new_carving() is some(carving) { @steps_whole[Int(carving)] += 1 }
+}
+
+fn Visit.act(edit self, whim: Whim) {
+  if @new_carving() is some(carving) {
+    stays = [Whim.call_shower, :set_pace(:paused), :wait_for(carving)].has(whim)
+    if not stays { @has_moved_on[Int(carving)] = true }
+  }
+
+  match whim {
+    :set_pace(pace) => @timeline.set_pace(pace)
+    :wait_for(carving) => @timeline.wait_for(carving)
+    :call_shower => _ = @timeline.call_shower()
+  }
+}
+
+test "time rests at each new carving on the way to another, even if the rain is called at every step" (
+  seed: u32,
+  calls_rain: Bool,
+) {
+  set_time_limit(2m)
+  var visit = Visit { timeline: Timeline(seed, 0) }
+  visit.act(:wait_for(:cranes))
+  for _ in 0..3000 {
+    if calls_rain { visit.act(:call_shower) }
+    visit.step()
+  }
+
+  // The cranes end the wait with a pause, so they may stay for longer.
+  expect visit.steps_whole[..6].all(steps => 70 <= steps <= 71) and visit.steps_whole[6] >= 70
+}
+
+test "whatever the viewer does, each new carving stays for seven seconds, or until they move on" (
+  seed: u32,
+  whims: Whims,
+) {
+  set_time_limit(2m)
+  var visit = Visit { timeline: Timeline(seed, 0) }
+  for (whim, steps) in whims {
+    visit.act(whim)
+    for _ in 0..steps { visit.step() }
+  }
+
+  visit.act(:wait_for(:cranes))
+  for _ in 0..3000 { visit.step() }
+  expect visit.timeline.whole() == :cranes and visit.timeline.pace == :paused
+  for index, steps in visit.steps_whole {
+    expect steps >= if visit.has_moved_on[index] { 1 } else { 70 }
+  }
 }
