@@ -63,6 +63,8 @@ pub fn draw_lamps(edit pass: RenderPass, scene: Scene) {
 
 // They're lit one by one as night falls, wherever the stone is dry.
 fn lamps(scene: Scene) -> List<Lamp> {
+  claim every lamp in result { not (lamp.at.y < scene.level) }
+
   lamp_places().filter_map(at => {
     luck = hash(at.x * 3, at.y * 3)
     lit = smoothstep(0, 0.1, scene.weather.night - 0.35 - luck * 0.45)

@@ -64,6 +64,15 @@ pub fn walking(neighbour: Neighbour, years: F32) -> Figure {
 
 // Two friends sit talking in the cool of each gallery, until the water comes too near.
 pub fn sitting(scene: Scene) -> List<Figure> {
+  // They've gone before the water reaches their floor, and are there when it's a meter below.
+  claim result.size == 12
+  claim if 0 <= scene.level <= layout.ground {
+    every friend in result {
+      (if scene.level >= friend.feet.y - 0.25 { friend.opacity == 0 })
+        and (if scene.level <= friend.feet.y - 1 { friend.opacity == 1 })
+    }
+  }
+
   bays: [F32] = [1, -3, 4, -2, 6, -7]
   List.filled_by(2 * bays.size, index => {
     (storey, side) = (index / 2, F32(index % 2 * 2 - 1))

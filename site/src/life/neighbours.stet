@@ -31,6 +31,9 @@ pub fn gather(level: F32) -> List<Neighbour> {
 fn waters_edge(level: F32) -> F32 { half_width(level) + 0.3 }
 
 pub fn Neighbour.step(edit self, seconds: F32, level: F32) {
+  // Nobody within a kilometer of the well is left standing in the water.
+  claim if 0 <= level <= 25 and @distance <= 1000 { @feet().y >= level }
+
   on_stairs = @distance < half_width(ground)
   pace = walking_speed * (0.85 + hash(@luck * 99, 1) * 0.3) * seconds
   advance = if on_stairs { pace * 0.62 } else { pace }
@@ -48,6 +51,13 @@ pub fn Neighbour.step(edit self, seconds: F32, level: F32) {
 
   // However fast the water rises, they keep ahead of it.
   @distance = max(@distance, waters_edge(level))
+  proof the_waters_edge_is_dry(self, level)
+}
+
+proof fn the_waters_edge_is_dry(neighbour: Neighbour, level: F32) {
+  claim if 0 <= level <= 25 and waters_edge(level) <= neighbour.distance <= 1000 {
+    neighbour.feet().y >= level
+  }
 }
 
 // If the water sinks out of reach before the pot is dipped, they go down after it.
@@ -64,7 +74,13 @@ fn Neighbour.keep_filling(edit self, seconds: F32, level: F32) {
 
 // Their feet rest on each tread, and then lift to the next.
 pub fn Neighbour.feet(self) -> Vec2 {
+  // They're never far below the slope of the stairs.
+  claim if 3.6 <= @distance <= 1000 { result.y >= min((@distance - 3.6) / 0.75 - 0.38, ground) }
+
   steps = (@distance - half_width(0)) / (half_width(step_rise) - half_width(0))
+  prove (steps - (@distance - 3.6) / 0.3375).abs() <= 0.01 or not (3.6 <= @distance <= 1000)
+  prove if 0.6 <= fract(steps) <= 1 { smoothstep(0.2, 1, fract(steps)) >= 0.2 }
+  prove if 0 <= fract(steps) <= 1 { smoothstep(0.2, 1, fract(steps)) >= 0 }
   y = (floor(steps) + smoothstep(0.2, 1, fract(steps))) * step_rise
   vec2(@side * @distance, min(y, ground))
 }
