@@ -45,7 +45,7 @@ pub fn Timeline.new(seed: u32, day: Int) -> Timeline {
 // ## What the viewer can do
 
 pub fn Timeline.set_pace(edit self, pace: Pace) {
-  claim identical(@well, old @well)
+  claim identical(@well, old @well) and @pace == pace and @awaited is none
   claim if pace == :paused { @honored == old @honored and identical(@rest, old @rest) }
 
   (@pace, @awaited) = (pace, none)
@@ -79,12 +79,19 @@ pub fn Timeline.call_shower(edit self) -> Bool {
 
 // The height of the water in meters, between today's level and tomorrow's.
 pub fn Timeline.level(self) -> F32 {
+  claim if @fraction == 0 { result == F32(@well.level) / 1000 }
+
   mix(meters(@well.level), meters(@well.next_level()), @fraction)
 }
 
 pub fn Timeline.rain(self) -> Int { @well.climate.rain_on(@well.day, @has_shower()) }
 
 pub fn Timeline.whole(self) -> Carving? {
+  claim if result is some(carving) { @well.level == 2400 + 3600 * Int(carving) }
+  claim every carving: Carving {
+    if @fraction == 0 and @well.is_whole(carving) { result == carving }
+  }
+
   if @fraction > 0 and @well.next_level() != @well.level { return none }
   Carving.all.first_where(carving => @well.is_whole(carving))
 }

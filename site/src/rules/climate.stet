@@ -31,7 +31,7 @@ pub fn Climate.flood_start(self) -> Int { @flood_year * days_per_year + monsoon_
 
 pub fn Climate.is_drought(self, day: Day) -> Bool {
   // It takes all of its own year, and no other year's monsoon.
-  spec year = day_of_lifetime(day) / days_per_year
+  spec year = day / 360 % 60
   claim if year == @drought_year { result }
   claim if result and year != @drought_year {
     (year - @drought_year).abs() == 1 and not (monsoon_start < day_of_year(day) < monsoon_end)
@@ -41,8 +41,8 @@ pub fn Climate.is_drought(self, day: Day) -> Bool {
 }
 
 pub fn Climate.is_flood(self, day: Day) -> Bool {
-  claim if result { day_of_lifetime(day) / days_per_year == @flood_year }
-  claim if result { monsoon_start < day_of_year(day) < monsoon_end }
+  // It takes 75 days in the middle of one monsoon in sixty.
+  claim result == (day / 360 % 60 == @flood_year and 185 <= day % 360 < 260)
 
   0 <= day_of_lifetime(day) - @flood_start() < flood_days
 }
