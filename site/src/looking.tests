@@ -14,6 +14,16 @@ pub fn open_well(address: Str, is_drawn: Bool = true) -> BrowserTab {
   tab
 }
 
+// Here the whole picture has nine pixels to a meter, and each is two of the screen's across.
+pub fn open_phone() -> BrowserTab {
+  tab = open_blank_tab()
+  tab.add_gpu()
+  tab.add_touch_screen()
+  tab.resize(414, 896, pixel_ratio: 2.0)
+  tab.set_frame_rate(10)
+  tab
+}
+
 // The color at a place in the world, while the camera shows the whole picture.
 pub fn color(tab: BrowserTab, x: F64, y: F64) -> TestColor {
   tab.color_at(css("canvas"), 350.0 + x * 10.0, 387.0 - y * 10.0)
@@ -65,5 +75,13 @@ pub fn is_vivid(seen: TestColor) -> Bool {
 pub fn touch(tab: BrowserTab, x: F64, y: F64) {
   tab.point_at(css("canvas"), 350.0 + x * 10.0, 387.0 - y * 10.0)
   tab.pointer_down()
+  tab.pointer_up()
+}
+
+// Drags the picture from the middle of the window, by this many pixels.
+pub fn drag(tab: BrowserTab, right: F64, down: F64) {
+  tab.point_at(css("canvas"), 350.0, 205.0)
+  tab.pointer_down()
+  tab.point_at(css("canvas"), 350.0 + right, 205.0 + down)
   tab.pointer_up()
 }

@@ -27,6 +27,18 @@ pub fn mirrored(view: Camera2d, level: F32) -> Camera2d {
   }
 }
 
+// At any share of the way down the picture, the two views see places that are one above the other,
+// with the waterline halfway between them, to a millimeter.
+pub proof fn the_views_meet_at_the_waterline(view: Camera2d, level: F32, share: F32) {
+  require view.top_left.y.abs() <= 200, view.size.y.abs() <= 400, 0 <= level <= 25, 0 <= share <= 1
+
+  spec turned = mirrored(view, level)
+  spec seen = view.top_left.y + view.size.y * share
+  spec reflected = turned.top_left.y + turned.size.y * share
+  claim identical(turned.top_left.x, view.top_left.x) and identical(turned.size.x, view.size.x)
+  claim ((seen + reflected) / 2 - level).abs() <= 0.001
+}
+
 // Tints the drowned stone, and then veils it.
 pub fn draw_depths(edit pass: RenderPass, scene: Scene) {
   pool = pool_quad(scene)

@@ -1,0 +1,125 @@
+// Compares the water with the stone above it, as a viewer really sees them. Where things should be
+// on the screen is worked out by hand, and not by the camera's own code.
+import test_tabs { BrowserTab, becomes_true, css, wait }
+import ./looking { brightness, drag, open_phone, open_well, skip }
+
+with test_tabs
+
+// Falling rain and the rings from a dipped pot take a true reflection's likeness as low as 0.92.
+const true_likeness = 0.9
+
+// What the window shows, in its own pixels. `middle` is how far across the middle of the well is,
+// and `waterline` is how far down the water is.
+data Framing { width: F64 = 700.0, middle: F64 = 350.0, waterline: F64, pixels_per_meter: F64 }
+
+// This is 1 if two rows have the same pattern of light and dark, however it's tinted, and near 0 if
+// they have nothing in common. It's 0 if either is blank.
+fn likeness(a: [F64], b: [F64]) -> F64 {
+  spread = (covariance(a, a) * covariance(b, b)).sqrt()
+  if spread < 1.0 { 0.0 } else { covariance(a, b) / spread }
+}
+
+fn covariance(a: [F64], b: [F64]) -> F64 {
+  count = F64(a.size)
+  List.filled_by(a.size, at => a[at] * b[at]).sum() / count - a.sum() * b.sum() / (count * count)
+}
+
+// The worst likeness of stone and water at three heights, on each side of the picture, over as much
+// of the ledge as the window shows.
+fn mirror_likeness(tab: BrowserTab, carving: Carving, framing: Framing) -> F64 {
+  Framing { width, middle, waterline, pixels_per_meter } = framing
+  reach = (4.0 + 2.7 * F64(Int(carving))) * pixels_per_meter
+  (left, right) = (max(middle - reach, 0.0), min(middle + reach, width - 1.0))
+  var worst = 1.0
+  for meters in [0.2, 0.5, 0.8] {
+    below = (waterline + meters * pixels_per_meter).floor() + 0.5
+    stone = brightness_along(tab, left, right, 2.0 * waterline - below)
+    reflected = brightness_along(tab, left, right, below)
+    for start in [0, 50] {
+      worst = min(worst, likeness(stone[start..start + 50], reflected[start..start + 50]))
+    }
+  }
+
+  worst
+}
+
+fn brightness_along(tab: BrowserTab, left: F64, right: F64, y: F64) -> List<F64> {
+  List.filled_by(100, index => {
+    F64(brightness(tab.color_at(css("canvas"), left + (right - left) * F64(index) / 99.0, y)))
+  })
+}
+
+// These are the days on which seed 1 first completes each carving.
+const first_days = [6079, 3039, 209, 239, 259, 289, 13_571]
+
+// Opens the well on the day before, and stops when the camera has had time to lean in.
+fn discover(tab: BrowserTab, carving: Carving) {
+  tab.set_reduced_motion(false)
+  tab.set_gpu_drawing(true)  // The motifs are carved as the page loads.
+  tab.visit("/?seed=1&day={first_days[Int(carving)] - 1}")
+  tab.set_gpu_drawing(false)
+  expect becomes_true(10s, () => tab.texts(css(".whole b")) == [carving.whole])
+  tab.click("Pause")
+  skip(tab, 3s)
+}
+
+// The camera won't show what's below the picture, so the lowest two are low in the window.
+test "at first sight, with the camera leaning in, each lower carving is mirrored all along its ledge" {
+  set_time_limit(20m)
+  tab = open_well("/?seed=1", is_drawn: false)
+  for (carving, waterline) in [(Carving.stars, 325.4), (:turtles, 260.6), (:fish, 205.0)] {
+    discover(tab, carving)
+    leaning = Framing { waterline, pixels_per_meter: 18.0 }
+    expect mirror_likeness(tab, carving, leaning) > true_likeness
+  }
+}
+
+test "at first sight, with the camera leaning in, each upper carving is mirrored all along its ledge" {
+  set_time_limit(20m)
+  tab = open_well("/?seed=1", is_drawn: false)
+  leaning = Framing { waterline: 205.0, pixels_per_meter: 18.0 }
+  for carving in [Carving.lotuses, :butterflies, :dragonflies, :cranes] {
+    discover(tab, carving)
+    expect mirror_likeness(tab, carving, leaning) > true_likeness
+  }
+}
+
+test "the reflection holds when the viewer zooms in and drags it to a corner" {
+  set_time_limit(20m)
+  tab = open_well("/?seed=1&day=238", is_drawn: false)
+  tab.click("Fans?")
+  wait(2s)
+
+  // At its closest, the camera has 60 pixels to a meter, and the water is out of sight below.
+  while tab.is_enabled("Zoom in") { tab.click("Zoom in") }
+  skip(tab, 0s)
+
+  drag(tab, 300.0, -165.0)
+  skip(tab, 0s)
+  low = Framing { middle: 650.0, waterline: 340.0, pixels_per_meter: 60.0 }
+  expect mirror_likeness(tab, :lotuses, low) > true_likeness
+
+  drag(tab, -330.0, -140.0)
+  drag(tab, -330.0, -140.0)
+  skip(tab, 0s)
+  high = Framing { middle: -10.0, waterline: 60.0, pixels_per_meter: 60.0 }
+  expect mirror_likeness(tab, :lotuses, high) > true_likeness
+}
+
+test "on a phone, a carving is mirrored at first sight, and after a pinch" {
+  set_time_limit(20m)
+  tab = open_phone()
+  discover(tab, :fish)
+  leaning = Framing { width: 414.0, middle: 207.0, waterline: 448.0, pixels_per_meter: 16.2 }
+  expect mirror_likeness(tab, :fish, leaning) > true_likeness
+
+  // One finger stays still, and the other goes twice as far from it.
+  tab.finger_down(css("canvas"), 100.0, 400.0)
+  tab.finger_down(css("canvas"), 200.0, 400.0, finger: 2)
+  tab.finger_move(css("canvas"), 300.0, 400.0, finger: 2)
+  tab.finger_up(finger: 2)
+  tab.finger_up()
+  skip(tab, 0s)
+  pinched = Framing { width: 414.0, middle: 314.0, waterline: 496.0, pixels_per_meter: 32.4 }
+  expect mirror_likeness(tab, :fish, pinched) > true_likeness
+}
