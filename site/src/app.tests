@@ -1,7 +1,7 @@
 import test_tabs { becomes_true, css, open_tab, wait }
 import ./life/creatures
 import ./looking {
-  almanac, bright_lines, brightness, carving_names, color, difference, is_leaf, is_sandstone,
+  almanac, bright_lines, brightness, carving_names, color, difference, drag, is_leaf, is_sandstone,
   is_vivid, open_well, row, skip, touch,
 }
 import ./world { World }
@@ -79,6 +79,38 @@ test "the camera leans in on a new carving, and a key takes it back out" {
   tab.press("0")
   skip(tab, 0s)
   expect difference(color(tab, 0.0, 13.25), heart) < 30
+}
+
+test "a drag moves the picture and touches nothing, and a touch then lands on what it has brought there" {
+  set_time_limit(20m)
+  tab = open_well("/?seed=1", is_drawn: false)
+  while tab.is_enabled("Zoom in") { tab.click("Zoom in") }
+
+  // This takes hold of the scallops, and pulls the sprouts down by three meters into their place.
+  drag(tab, 0.0, 180.0)
+  expect tab.count(css(".ledges [aria-pressed=true]")) == 0
+  tab.click(css("canvas"))
+  expect tab.texts(css(".ledges [aria-pressed=true]")) == ["Sprouts?"]
+}
+
+test "a drag switches off Follow the water, and one press of its key takes the camera back there" {
+  set_time_limit(20m)
+  tab = open_well("/?seed=1", is_drawn: false)
+  tab.click("Pause")
+  tab.click("Follow the water")
+  wait(3s)
+  expect tab.attribute("Follow the water", "aria-pressed") == "true" and tab.is_enabled("Zoom out")
+
+  drag(tab, 0.0, 130.0)
+  expect tab.attribute("Follow the water", "aria-pressed") == "false"
+
+  // The ridges are a meter and a half above the water, which is halfway down the window again.
+  tab.press("f")
+  wait(3s)
+  tab.point_at(css("canvas"), 350.0, 205.0 - 1.5 * 18.0)
+  tab.pointer_down()
+  tab.pointer_up()
+  expect tab.texts(css(".ledges [aria-pressed=true]")) == ["Ridges?"]
 }
 
 test "a carving is named, dated and announced once it has been whole" {

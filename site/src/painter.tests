@@ -106,6 +106,26 @@ test "the reflection holds when the viewer zooms in and drags it to a corner" {
   expect mirror_likeness(tab, :lotuses, high) > true_likeness
 }
 
+test "Follow the water keeps the reflection in the middle as it rises, until it's switched off" {
+  set_time_limit(20m)
+  tab = open_well("/?seed=1&day=225", is_drawn: false)
+  tab.click("Pause")
+  tab.click("Follow the water")
+  wait(3s)
+
+  // The water has over a meter to climb.
+  tab.click("Fans?")
+  expect becomes_true(20s, () => tab.texts(css(".whole b")) == ["Lotuses"])
+  skip(tab, 3s)
+  following = Framing { waterline: 205.0, pixels_per_meter: 18.0 }
+  expect mirror_likeness(tab, :lotuses, following) > true_likeness
+
+  tab.click("Follow the water")
+  skip(tab, 3s)
+  whole_picture = Framing { waterline: 255.0, pixels_per_meter: 10.0 }
+  expect mirror_likeness(tab, :lotuses, whole_picture) > true_likeness
+}
+
 test "on a phone, a carving is mirrored at first sight, and after a pinch" {
   set_time_limit(20m)
   tab = open_phone()

@@ -47,7 +47,7 @@ pub fn tap(x: F64, y: F64) {
   }
 }
 
-pub fn move_camera(motion: Motion) { @world.camera.follow(motion) }
+pub fn move_camera(motion: Motion) { @world.move_camera(motion) }
 
 pub fn toggle_following() { @world.toggle_following() }
 

@@ -1,5 +1,6 @@
 // Everything that changes. None of it is on the GPU, so the years aren't lost if the GPU is.
 import shading { Vec2, vec2 }
+import extra/gestures { Motion }
 import ./camera { Camera }
 import ./life/creatures { waking_seconds }
 import ./life/neighbours { Neighbour }
@@ -39,6 +40,12 @@ pub fn World.new(seed: u32, day: Int) -> World {
 pub fn World.toggle_following(edit self) {
   @follows_water = not @follows_water
   if @follows_water { @camera.hand_back() }
+}
+
+// A viewer who takes the camera is no longer following the water.
+pub fn World.move_camera(edit self, motion: Motion) {
+  @follows_water = false
+  @camera.follow(motion)
 }
 
 pub fn World.drop_pebble(edit self, at: Vec2) {
