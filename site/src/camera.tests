@@ -29,6 +29,22 @@ test "it leans in to the waterline, and then draws back" {
   expect camera.view() == window(700.0, 410.0).view()
 }
 
+test "in any window, however it was panned, a lean shows both halves of the carving" (
+  width: u8,
+  height: u8,
+  pan: (i16, i16),
+) {
+  var camera = window(300.0 + F64(width) * 10.0, 300.0 + F64(height) * 10.0)
+  camera.follow(Motion { x: 0.0, y: 0.0, dx: F64(pan.0), dy: F64(pan.1) })
+  lean_for(edit camera, 1, false)
+
+  ledge = 2.4 + F32(each(0..7)) * 3.6
+  for _ in 0..30 { camera.step(0.1, ledge, true) }
+  seen = camera.view()
+  expect camera.current().scale == 1.8 and (seen.top_left.x + seen.size.x / 2).abs() < 0.01
+  expect seen.top_left.y > ledge + 3 and seen.top_left.y + seen.size.y < ledge - 3
+}
+
 test "a viewer who zooms out of a lean isn't pulled back in" {
   var camera = window(700.0, 410.0)
   lean_for(edit camera, 3, true)
