@@ -43,6 +43,18 @@ fn mirror_likeness(tab: BrowserTab, carving: Carving, framing: Framing) -> F64 {
   worst
 }
 
+// How many pixels right and down the stone that a row of the water looks most like is from where it
+// should be. This notices a slip that's too small to spoil the likeness.
+fn mirror_slip(tab: BrowserTab, waterline: F64) -> (F64, F64)? {
+  reflected = brightness_along(tab, 150.0, 550.0, waterline + 30.5)
+  [(-2.0, 0.0), (2.0, 0.0), (0.0, -2.0), (0.0, 2.0), (0.0, 0.0)].max_by(((right, down)) => {
+    likeness(
+      brightness_along(tab, 150.0 + right, 550.0 + right, waterline - 30.5 + down),
+      reflected,
+    )
+  })
+}
+
 fn brightness_along(tab: BrowserTab, left: F64, right: F64, y: F64) -> List<F64> {
   List.filled_by(100, index => {
     F64(brightness(tab.color_at(css("canvas"), left + (right - left) * F64(index) / 99.0, y)))
@@ -98,12 +110,14 @@ test "the reflection holds when the viewer zooms in and drags it to a corner" {
   skip(tab, 0s)
   low = Framing { middle: 650.0, waterline: 340.0, pixels_per_meter: 60.0 }
   expect mirror_likeness(tab, :lotuses, low) > true_likeness
+  expect mirror_slip(tab, low.waterline) == (0.0, 0.0)
 
   drag(tab, -330.0, -140.0)
   drag(tab, -330.0, -140.0)
   skip(tab, 0s)
   high = Framing { middle: -10.0, waterline: 60.0, pixels_per_meter: 60.0 }
   expect mirror_likeness(tab, :lotuses, high) > true_likeness
+  expect mirror_slip(tab, high.waterline) == (0.0, 0.0)
 }
 
 test "Follow the water keeps the reflection in the middle as it rises, until it's switched off" {
