@@ -36,3 +36,9 @@ test "the seasons stop blurring as soon as the viewer stops a hurry at a whole c
   timeline.wait_for(:stars)
   expect weather_of(timeline).breeze == 1
 }
+
+test "after a weak monsoon, the moon and stars still wait for the terrible drought" {
+  var sinking = Well(each(159, 297, 465))
+  while not sinking.is_whole(:stars) { sinking.pass_day(false) }
+  expect name(sinking) == "The terrible drought"
+}
