@@ -42,3 +42,10 @@ test "after a weak monsoon, the moon and stars still wait for the terrible droug
   while not sinking.is_whole(:stars) { sinking.pass_day(false) }
   expect name(sinking) == "The terrible drought"
 }
+
+// The claims allow the water to come within a millimeter in any year, which would look whole.
+test "the water first comes within 30 cm of the lowest ledge in the terrible drought" (seed: u32) {
+  var sinking = Well(seed)
+  while sinking.level > 2700 { sinking.pass_day(false) }
+  expect name(sinking) == "The terrible drought"
+}

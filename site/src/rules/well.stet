@@ -99,9 +99,10 @@ pub fn Well.pass_day(edit self, has_shower: Bool) {
     not (min(old @level, @level) < carving.ledge() < max(old @level, @level))
   }
 
-  // Nothing but the drought brings the water down to the lowest carving.
+  // Nothing but the drought brings the water down to the lowest carving, and only once its monsoon
+  // has been missed.
   claim if @is_whole(:stars) and not old @is_whole(:stars) {
-    @climate.is_drought(old @day - soaking_days)
+    @climate.is_drought(old @day - soaking_days) and misses_a_monsoon(@climate, old @day)
   }
 
   // The water leaves the highest carving on one day of each lifetime, and on no other. So it's
@@ -155,6 +156,20 @@ pub proof fn more_rain_lifts_the_water_more(drier: Well, wetter: Well) {
   claim if extra >= 0 and high < drain_level and not is_ledge(low) and not is_ledge(high) {
     high == low + extra
   }
+}
+
+// The water can't foresee the weather. Until a monsoon has been missed, it makes no difference when
+// a well's drought or flood is due.
+pub proof fn the_water_is_never_early(one: Well, other: Well) {
+  require one.level == other.level and one.soil == other.soil
+  require not misses_a_monsoon(one.climate, one.day), not misses_a_monsoon(other.climate, other.day)
+
+  claim one.next_level() == other.next_level()
+}
+
+// This lasts from when the failed monsoon would have reached the well until the next one does.
+spec fn misses_a_monsoon(weather: Climate, day: Int) -> Bool {
+  165 < day % (60 * 360) - weather.drought_year * 360 - 24 < 360 + 165
 }
 
 spec fn is_ledge(level: Int) -> Bool { Carving.all.any(carving => carving.ledge() == level) }
