@@ -62,7 +62,7 @@ fn brightness_along(tab: BrowserTab, left: F64, right: F64, y: F64) -> List<F64>
 }
 
 // These are the days on which seed 1 first completes each carving.
-const first_days = [6079, 3039, 209, 239, 259, 289, 13_571]
+const first_days = [6097, 3039, 209, 239, 259, 289, 13_571]
 
 // Opens the well on the day before, and stops when the camera has had time to lean in.
 fn discover(tab: BrowserTab, carving: Carving) {

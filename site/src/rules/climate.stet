@@ -40,6 +40,11 @@ pub fn Climate.is_drought(self, day: Day) -> Bool {
   0 <= day_of_lifetime(day) - @drought_start() < drought_days
 }
 
+// Until its monsoon is overdue, the drought is like any other dry season.
+pub fn Climate.has_monsoon_failed(self, day: Day) -> Bool {
+  @is_drought(day) and day_of_lifetime(day) > @drought_year * days_per_year + monsoon_start
+}
+
 pub fn Climate.is_flood(self, day: Day) -> Bool {
   // It takes 75 days in the middle of one monsoon in sixty.
   claim result == (day / 360 % 60 == @flood_year and 185 <= day % 360 < 260)

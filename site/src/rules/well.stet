@@ -14,7 +14,7 @@ const first_level = 8700
 // The top gallery has drains in its floor, which can carry off any rain but the great flood's.
 const drain_level = 22_100
 
-// In the drought, the whole district comes here, and draws at least this much a day.
+// Once a monsoon has failed, the whole district comes here, and draws at least this much a day.
 const drought_thirst = 34
 
 // `soil[n]` is the rain of n days before yesterday. `first_whole` has the day on which the water
@@ -60,7 +60,7 @@ pub fn Well.first_whole_on(self, carving: Carving) -> Day? { @first_whole[Int(ca
 
 // Today's rain is still at the top of the soil, so tomorrow's level is already settled.
 pub fn Well.next_level(self) -> Level {
-  is_parched = @climate.is_drought(@day - soaking_days)
+  is_parched = @climate.has_monsoon_failed(@day - soaking_days)
   level_after(@level, @soil[soaking_days - 1], is_parched)
 }
 
