@@ -169,6 +169,14 @@ test "no cloud answers in the drought, but another well can be found" {
   expect almanac(tab) == ["Year 1", "Summer · 8.7 m of water"]
 }
 
+test "a shower that's refused at a good harvest isn't blamed on a drought that hasn't come" {
+  set_time_limit(20m)
+  tab = open_well("/?seed=1&day=5700", is_drawn: false)
+  expect almanac(tab) == ["Year 16", "Harvest · 15.9 m of water"]
+  tab.click("Call the rain")
+  expect tab.is_visible("No cloud answers. A drought is coming.")
+}
+
 test "in fifty years, the banyan spreads over what was sky" {
   set_time_limit(20m)
   tab = open_well("/?seed=1")
