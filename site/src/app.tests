@@ -177,6 +177,17 @@ test "a shower that's refused at a good harvest isn't blamed on a drought that h
   expect tab.is_visible("No cloud answers. A drought is coming.")
 }
 
+test "whenever no cloud answers, the caption and the almanac agree on whether it's the drought" {
+  set_time_limit(20m)
+  tab = open_well("/?seed=1", is_drawn: false)
+  for day in 15 * 360 + 275..17 * 360 + 165 by 60 {
+    tab.visit("/?seed=1&day={day}")
+    tab.click("Call the rain")
+    expect tab.has_text(css(".toast"), "No cloud answers.")
+    expect tab.has_text(css(".toast"), "is the drought") == almanac(tab)[1].contains("drought")
+  }
+}
+
 test "in fifty years, the banyan spreads over what was sky" {
   set_time_limit(20m)
   tab = open_well("/?seed=1")
