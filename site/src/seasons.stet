@@ -12,13 +12,15 @@ const daybreak = 345
 pub fn name(well: Well) -> Str {
   day = day_of_year(well.day)
   if well.climate.is_flood(well.day) { return "The great flood" }
-  if parching(well) > 0.5 { return "The terrible drought" }
+  if shows_drought(well) { return "The terrible drought" }
   if day < 60 or day >= daybreak { return "Winter" }
   if day < 100 { return "Spring" }
   if day < monsoon_start { return "Summer" }
   if day < monsoon_end { return "Monsoon" }
   if day < nightfall { "Harvest" } else { "Diwali" }
 }
+
+pub fn shows_drought(well: Well) -> Bool { parching(well) > 0.5 }
 
 // When the years fly by, the seasons blur together, so that the screen doesn't flash.
 pub fn weather_of(timeline: Timeline) -> Weather {

@@ -3,6 +3,7 @@ import extra/gestures { Motion }
 import widgets/toasts
 import ./address
 import ./rules/carvings { Carving }
+import ./seasons
 import ./timeline { Pace }
 import ./touch
 import ./world { World }
@@ -56,7 +57,12 @@ pub fn set_pace(pace: Pace) { @world.timeline.set_pace(pace) }
 pub fn wait_for(carving: Carving) { @world.timeline.wait_for(carving) }
 
 pub fn call_rain() {
-  if not @world.timeline.call_shower() { toasts.show("No cloud answers. This is the drought.") }
+  if @world.timeline.call_shower() { return }
+  if seasons.shows_drought(@world.timeline.well) {
+    toasts.show("No cloud answers. This is the drought.")
+  } else {
+    toasts.show("No cloud answers. A drought is coming.")
+  }
 }
 
 pub fn find_another_well() { @world = World(random_seed(), 0) }
