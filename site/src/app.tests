@@ -113,6 +113,27 @@ test "a drag switches off Follow the water, and one press of its key takes the c
   expect tab.texts(css(".ledges [aria-pressed=true]")) == ["Ridges?"]
 }
 
+test "the wheel zooms in, and once it's turned back the camera leans in on a carving again" {
+  set_time_limit(20m)
+  tab = open_well("/?seed=1&day=205", is_drawn: false)
+  tab.click("Pause")
+  for _ in 0..4 { tab.scroll_by(css("canvas"), 0.0, -100.0) }
+  expect tab.is_enabled("Zoom out")
+  for _ in 0..4 { tab.scroll_by(css("canvas"), 0.0, 100.0) }
+  wait(200ms)
+
+  tab.set_reduced_motion(false)
+  tab.click("Ridges?")
+  expect becomes_true(15s, () => tab.texts(css(".whole b")) == ["Fish"])
+  wait(3s)
+
+  // With the water halfway down the window, the fans are a little over four meters above it.
+  tab.point_at(css("canvas"), 130.0, 205.0 - 4.3 * 18.0)
+  tab.pointer_down()
+  tab.pointer_up()
+  expect tab.texts(css(".ledges [aria-pressed=true]")) == ["Fans?"]
+}
+
 test "a carving is named, dated and announced once it has been whole" {
   set_time_limit(20m)
   tab = open_well("/?seed=1", is_drawn: false)
