@@ -52,3 +52,22 @@ test "a viewer who zooms out of a lean isn't pulled back in" {
   lean_for(edit camera, 3, true)
   expect camera.current().scale == 1.0
 }
+
+test "however the viewer got there, it leans from what looks like the whole picture, and only that" (
+  percents: List<u8>,
+) {
+  last = each(1.0, 1.01, 1.03, 1.1, 3.0)
+  var camera = window(700.0, 410.0)
+  for scale in percents.map(percent => 1.0 + F64(percent) / 100.0) + [last] {
+    camera.follow(Motion { x: 450.0, y: 187.0, scale: scale / camera.current().scale })
+  }
+
+  chosen = camera.view()
+  lean_for(edit camera, 1, false)
+  lean_for(edit camera, 3, true)
+  if last < 1.1 {
+    expect (camera.place_under(350.0, 205.0 - 18.0) - vec2(0, 14.2)).length() < 0.01
+  } else {
+    expect camera.view() == chosen
+  }
+}
