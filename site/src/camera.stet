@@ -14,6 +14,9 @@ const leaning_scale = 1.8
 const leaning_seconds: F32 = 2.5
 pub const closest_scale = 6.0
 
+// A wheel or a pinch seldom comes back to exactly 1, and less than this looks like no zoom at all.
+const least_noticed_scale = 1.05
+
 // The window's size is in the page's pixels. `lean` runs from 0 to 1. If the viewer takes over in
 // the middle of a lean, `is_overruled` keeps the camera from pulling against them.
 pub type Camera {
@@ -43,7 +46,7 @@ pub fn Camera.hand_back(edit self) { (@chosen, @is_overruled) = (Zoom(), false) 
 // It leans only from the whole picture, so a viewer who has zoomed in is left where they are.
 pub fn Camera.step(edit self, seconds: F32, waterline: F32, wants_to_lean: Bool) {
   @is_overruled = @is_overruled and wants_to_lean
-  leans = wants_to_lean and not @is_overruled and @chosen.scale == 1.0
+  leans = wants_to_lean and not @is_overruled and @chosen.scale < least_noticed_scale
   @lean = (@lean + (if leans { seconds } else { -seconds }) / leaning_seconds).clamp(0, 1)
 
   // While it draws back, it lets the water go, which may be racing away.
