@@ -18,3 +18,23 @@ test "fish and turtles stay in the water, and the rest stay out of it" (
     }
   }
 }
+
+// The farthest that any of them is seen to go in a fiftieth of a second, in meters.
+fn longest_leap(carving: Carving, time: F32, awake: F32) -> F32 {
+  scene = Scene { time, pixel: 0.1, level: layout.ledge_of(carving), years: 0, weather: Weather {} }
+  later = of(carving, awake + 0.02, Scene { ..scene, time: time + 0.02 })
+  var longest: F32 = 0
+  for index, creature in of(carving, awake, scene) {
+    if creature.opacity == 0 and later[index].opacity == 0 { continue }
+    longest = max(longest, (later[index].quad.center - creature.quad.center).length())
+  }
+
+  longest
+}
+
+test "cranes that wake 73 seconds into a visit fly from the wall without a leap" {
+  for frame in 1..350 {
+    awake = F32(frame) / 50
+    expect longest_leap(:cranes, 73 + awake, awake) < 0.5
+  }
+}
