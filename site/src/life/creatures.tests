@@ -38,3 +38,14 @@ test "cranes that wake 73 seconds into a visit fly from the wall without a leap"
     expect longest_leap(:cranes, 73 + awake, awake) < 0.5
   }
 }
+
+test "whenever it wakes, no creature is seen to leap in its first three minutes" (
+  carving: Carving,
+  woke_at: u16,
+) {
+  set_time_limit(2m)
+  for frame in 1..9000 {
+    awake = F32(frame) / 50
+    expect longest_leap(carving, F32(woke_at) + awake, awake) < 0.5
+  }
+}
