@@ -82,6 +82,6 @@ fn Painter.draw_creatures(
 ) {
   for frieze in @friezes {
     if creatures.swims(frieze.carving) != underwater { continue }
-    creatures.draw(edit pass, frieze, world.awake[Int(frieze.carving)], scene)
+    creatures.draw(edit pass, frieze, F32(world.awake[Int(frieze.carving)]), scene)
   }
 }

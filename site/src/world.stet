@@ -20,7 +20,7 @@ pub type World {
   pub readonly follows_water: Bool = false,
   pub readonly trees: List<Tree> = trees.village_trees(),
   pub readonly neighbours: List<Neighbour>,
-  pub readonly awake: List<F32>,
+  pub readonly awake: List<F64>,
   pub readonly ripples: Ripples = Ripples(),
   weather: Weather,
   time: F64 = 0.0,
@@ -28,7 +28,8 @@ pub type World {
 
 pub fn World.new(seed: u32, day: Int) -> World {
   start = Timeline(seed, day)
-  awake = Carving.all.map(carving => if start.has_shown(carving) { waking_seconds } else { 0 })
+  awake =
+    Carving.all.map(carving => if start.has_shown(carving) { F64(waking_seconds) } else { 0.0 })
   World {
     awake,
     neighbours: neighbours.gather(start.level()),

@@ -35,10 +35,13 @@ pub fn of(carving: Carving, awake: F32, scene: Scene) -> List<Creature> {
   if awake == 0 { return [] }
   (kind, carved) = (nature(carving), friezes.places(carving))
   freedom = smoothstep(0, waking_seconds, awake)
+
+  // The cranes' laps begin when they wake, so that none ends while they're leaving the wall.
+  time = if carving == :cranes { awake } else { scene.time }
   List.filled_by(kind.count, index => {
     start = carved[index % carved.size]
-    here = roam(carving, F32(index), scene.time, scene.level)
-    ahead = roam(carving, F32(index), scene.time + 0.1, scene.level)
+    here = roam(carving, F32(index), time, scene.level)
+    ahead = roam(carving, F32(index), time + 0.1, scene.level)
     course = if carving is :stars | :lotuses { start.across } else { ahead - here }
     heading =
       start.across.normalize_or_zero().mix(course.normalize_or_zero(), freedom).normalize_or_zero()
@@ -50,18 +53,19 @@ pub fn of(carving: Carving, awake: F32, scene: Scene) -> List<Creature> {
         across: heading * (size * motifs.width(carving) / 2),
         down: heading.perpendicular() * (size * wings),
       },
-      opacity: smoothstep(0, 1.5, awake) * presence(carving, freedom, scene),
+      opacity: smoothstep(0, 1.5, awake) * presence(carving, here, freedom, scene),
     }
   })
 }
 
-// Swimmers hide in the mud when the water is low, and the moon waits for night.
-fn presence(carving: Carving, freedom: F32, scene: Scene) -> F32 {
+// Swimmers hide in the mud when the water is low, and the moon waits for night. The cranes fade
+// into the distance before they come round again.
+fn presence(carving: Carving, at: Vec2, freedom: F32, scene: Scene) -> F32 {
   match carving {
     :stars => mix(1, scene.weather.night, freedom) * (1 - scene.weather.gloom())
     :turtles | :fish | :lotuses => smoothstep(3.2, 4.5, scene.level)
     :butterflies | :dragonflies => (1 - scene.weather.drought) * (1 - scene.weather.night)
-    :cranes => 1
+    :cranes => smoothstep(58, 50, abs(at.x))
   }
 }
 
@@ -84,7 +88,7 @@ fn roam(carving: Carving, index: F32, time: F32, level: F32) -> Vec2 {
       level + 3.2 + sin(phase * 0.37) * 0.8,
     )
     :cranes => vec2(
-      modulo(time * 1.7, 130) - 65 - abs(index - 3) * 2,
+      modulo(time * 1.7 + 65, 130) - 65 - abs(index - 3) * 2,
       35 + (index - 3) * 0.75 + sin(phase * 0.5) * 0.15,
     )
   }

@@ -7,7 +7,7 @@ test "fish and turtles stay in the water, and the rest stay out of it" (
 ) {
   level = 2.4 + F32(height) / 255 * 21.6
   scene = Scene { time: F32(seconds), pixel: 0.1, level, years: 0, weather: Weather {} }
-  living = of(carving, waking_seconds, scene)
+  living = of(carving, waking_seconds + F32(seconds), scene)
   expect not living.is_empty() and of(carving, 0, scene).is_empty()
   for creature in living {
     at = creature.quad.center
