@@ -163,6 +163,16 @@ test "on the way to the cranes, the fish get their seven seconds, though the rai
   expect tab.count(css(".whole")) == 0 and tab.attribute("Sails?", "aria-pressed") == "true"
 }
 
+test "holding down the key for Hurry doesn't cut a new carving's rest short" {
+  set_time_limit(20m)
+  tab = open_well("/?seed=1&day=205", is_drawn: false)
+  tab.key_down("4")
+  expect becomes_true(15s, () => tab.is_visible("The ridges become fish."))
+  tab.key_repeat("4")
+  wait(6500ms)
+  expect tab.texts(css(".whole b")) == ["Fish"] and tab.attribute("Hurry", "aria-pressed") == "true"
+}
+
 test "the years can be hurried and paused, and aren't lost with the GPU" {
   set_time_limit(20m)
   tab = open_well("/?seed=1&day=18000", is_drawn: false)
