@@ -173,6 +173,19 @@ test "holding down the key for Hurry doesn't cut a new carving's rest short" {
   expect tab.texts(css(".whole b")) == ["Fish"] and tab.attribute("Hurry", "aria-pressed") == "true"
 }
 
+test "each shortcut acts once, however long its key is held" {
+  set_time_limit(20m)
+  tab = open_well("/?seed=1&day=6100", is_drawn: false)
+  for key in ["1", "2", "3", "4", "r", "f"] {
+    tab.key_down(key)
+    tab.click("Sails?")
+    before = tab.screen()
+    tab.key_repeat(key)
+    expect tab.screen() == before
+    tab.key_up(key)
+  }
+}
+
 test "the years can be hurried and paused, and aren't lost with the GPU" {
   set_time_limit(20m)
   tab = open_well("/?seed=1&day=18000", is_drawn: false)
