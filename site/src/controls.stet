@@ -23,7 +23,9 @@ const commands: List<Command<Action>> = [
 var listener = shortcuts.Listener()
 var shows_help = false
 
+// A key that's held down is one choice, and not many.
 pub fn press(key: KeyEvent) {
+  if key.repeat { return }
   match @listener.press(key, commands) else return {
     :set_pace(pace) => visit.set_pace(pace)
     :call_rain => visit.call_rain()
