@@ -93,6 +93,15 @@ test "a drag moves the picture and touches nothing, and a touch then lands on wh
   expect tab.texts(css(".ledges [aria-pressed=true]")) == ["Sprouts?"]
 }
 
+test "a right click touches nothing, and the next left click does" {
+  set_time_limit(20m)
+  tab = open_well("/?seed=1", is_drawn: false)
+  tab.right_click(css("canvas"))
+  expect tab.count(css(".ledges [aria-pressed=true]")) == 0
+  tab.click(css("canvas"))
+  expect tab.texts(css(".ledges [aria-pressed=true]")) == ["Scallops?"]
+}
+
 test "a drag switches off Follow the water, and one press of its key takes the camera back there" {
   set_time_limit(20m)
   tab = open_well("/?seed=1", is_drawn: false)
