@@ -65,7 +65,7 @@ view Page() {
       autofocus
       on.keydown={steer(event)}
       on.mount={@screen = element}
-      on.pointerdown={@pointers.press(event)}
+      on.pointerdown={if event.button == 0 { @pointers.press(event) }}
       on.pointermove={if @pointers.move(event) is some(motion) { visit.move_camera(motion) }}
       on.pointerup={if @pointers.lift(event) { visit.tap(event.x, event.y) }}
       on.pointercancel={@pointers.cancel(event)}
