@@ -317,6 +317,38 @@ test "a touch ripples the water, plants a field, calls the rain or waits for a c
   expect tab.texts(css(".whole b")) == ["Butterflies"]
 }
 
+test "with only a keyboard, a pebble can be dropped and the fields can be planted" {
+  set_time_limit(20m)
+  tab = open_well("/?seed=1&day=470")
+  tab.press("1")
+  halfway = F64(World(1, 470).timeline.level()) / 2.0
+  still = bright_lines(row(tab, -3.0, halfway, 60))
+  tab.press("p")
+  skip(tab, 400ms)
+  expect bright_lines(row(tab, -3.0, halfway, 60)) >= still + 2
+
+  for _ in 0..18 { tab.press("t") }
+  expect not tab.is_visible("The fields have no room for another tree.")
+  tab.press("t")
+  expect tab.is_visible("The fields have no room for another tree.")
+}
+
+test "the camera's keys are in the help, and still work after a button has been pressed" {
+  set_time_limit(20m)
+  tab = open_well("/?seed=1", is_drawn: false)
+  tab.press_in("Pause", "enter")
+  tab.press("+")
+  expect tab.is_enabled("Zoom out")
+
+  // Each press moves the picture by two meters, so these bring the fans to the middle.
+  for _ in 0..2 { tab.press("down") }
+  tab.click(css("canvas"))
+  expect tab.texts(css(".ledges [aria-pressed=true]")) == ["Fans?"]
+
+  tab.press("?")
+  expect tab.has_text(css("dialog"), "arrow keys")
+}
+
 test "from the drought to the flood, each carving in turn is mirrored about its own ledge" {
   set_time_limit(20m)
   tab = open_well("/?seed=1&day=6150", is_drawn: false)
