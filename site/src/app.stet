@@ -51,19 +51,24 @@ task play {
   }
 }
 
+// The picture fills the page, so its keys are meant for it whichever button has the focus.
 fn steer(key: KeyEvent) {
   (width, height) = Window.size()
-  if gestures.key(key, F64(width), F64(height)) is some(motion) { visit.move_camera(motion) }
+  for_picture = KeyEvent { ..key, target_is_self: true }
+  visit.move_camera(gestures.key(for_picture, F64(width), F64(height)) else return)
 }
 
 view Page() {
-  <main class="dark" on.keydown={controls.press(event)}>
+  <main
+    class="dark"
+    on.keydown={
+      controls.press(event)
+      steer(event)
+    }
+  >
     <canvas
       role="img"
       aria-label="A sandstone stepwell, cut open among fields. Half a picture is carved along each ledge, and the water's reflection completes it."
-      tabindex="0"
-      autofocus
-      on.keydown={steer(event)}
       on.mount={@screen = element}
       on.pointerdown={if event.button == 0 { @pointers.press(event) }}
       on.pointermove={if @pointers.move(event) is some(motion) { visit.move_camera(motion) }}

@@ -8,7 +8,7 @@ import ./seasons
 import ./timeline { Pace }
 import ./visit
 
-type Action = set_pace(Pace) | call_rain | follow_water | show_help
+type Action = set_pace(Pace) | call_rain | drop_pebble | plant_tree | follow_water | show_help
 
 const commands: List<Command<Action>> = [
   Command { id: :set_pace(:paused), label: "Pause", keys: "1" },
@@ -16,6 +16,8 @@ const commands: List<Command<Action>> = [
   Command { id: :set_pace(:flowing), label: "Flow", keys: "3" },
   Command { id: :set_pace(:hurrying), label: "Hurry", keys: "4" },
   Command { id: :call_rain, label: "Call the rain", keys: "r" },
+  Command { id: :drop_pebble, label: "Drop a pebble", keys: "p" },
+  Command { id: :plant_tree, label: "Plant a tree", keys: "t" },
   Command { id: :follow_water, label: "Follow the water", keys: "f" },
   Command { id: :show_help, label: "About the well", keys: "?" },
 ]
@@ -29,6 +31,8 @@ pub fn press(key: KeyEvent) {
   match @listener.press(key, commands) else return {
     :set_pace(pace) => visit.set_pace(pace)
     :call_rain => visit.call_rain()
+    :drop_pebble => visit.drop_pebble_in_middle()
+    :plant_tree => visit.plant_tree_anywhere()
     :follow_water => visit.toggle_following()
     :show_help => @shows_help = true
   }
@@ -121,7 +125,7 @@ view Help() {
       "The masons carved only half of everything, and left the rest to the water. Rain takes 24 days to sink to the well. The lowest carving needs a terrible drought, and the highest is whole once in a lifetime."
     </p>
     <p>
-      "Touch the sky to call the rain, the water to drop a pebble, a field to plant a tree, or a carving to wait for it. Drag, pinch or scroll to look closer."
+      "Touch the sky to call the rain, the water to drop a pebble, a field to plant a tree, or a carving to wait for it. Drag, pinch or scroll to look closer, or use the arrow keys, + and −. To see it all again, press 0."
     </p>
     <shortcuts.Sheet commands={commands}/>
     <footer>

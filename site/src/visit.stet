@@ -1,7 +1,9 @@
 // The world that this page is showing, and what the viewer can do to it.
+import shading { Vec2, vec2 }
 import extra/gestures { Motion }
 import widgets/toasts
 import ./address
+import ./layout { ground }
 import ./rules/carvings { Carving }
 import ./seasons
 import ./timeline { Pace }
@@ -39,13 +41,20 @@ pub fn tap(x: F64, y: F64) {
   at = @world.camera.place_under(x, y)
   match touch.target_at(at, @world.timeline.level()) {
     :sky => call_rain()
-    :land => if not @world.plant_tree(at) {
-      toasts.show("The fields have no room for another tree.")
-    }
+    :land => plant_tree(at)
     :water => @world.drop_pebble(at)
     :carving(carving) => wait_for(carving)
     :bare_stone => {}
   }
+}
+
+pub fn drop_pebble_in_middle() { @world.drop_pebble(vec2(0, @world.timeline.level() / 2)) }
+
+// Even a narrow window shows this much of the fields.
+pub fn plant_tree_anywhere() { plant_tree(vec2(F32(Random.below(440)) / 10 - 22, ground + 0.5)) }
+
+fn plant_tree(at: Vec2) {
+  if not @world.plant_tree(at) { toasts.show("The fields have no room for another tree.") }
 }
 
 pub fn move_camera(motion: Motion) { @world.move_camera(motion) }
