@@ -1,5 +1,5 @@
-import test_tabs { css, wait }
-import ./looking { open_phone }
+import test_tabs { BoundingBox, css, wait }
+import ./looking { open_phone, open_well }
 
 with test_tabs
 
@@ -11,4 +11,50 @@ test "on a touch screen, a caption is clear of the title and zoom, and the carvi
   wait(2s)
   pairs = [(".toast", "h1"), (".toast", "[aria-label='Zoom in']"), (".ledges ul", ".almanac")]
   expect pairs.count(((a, b)) => tab.bounding_box(css(a)).overlaps(tab.bounding_box(css(b)))) == 0
+}
+
+// These include the sizes on both sides of each place where the style sheet changes the layout.
+const windows = [
+  (320, 480), (320, 568), (360, 640), (390, 800), (480, 521), (568, 320), (640, 360), (640, 520),
+  (640, 521), (640, 639), (640, 640), (641, 521), (641, 900), (667, 375), (844, 390), (1280, 800),
+]
+
+// Where the middle three meters of a whole carving are, with the camera leaning in. It won't show
+// what's below the picture, so a low ledge may be low in the window.
+fn finished_picture(width: F64, height: F64, ledge: F64) -> BoundingBox {
+  meter = min(height / 41.0, width / 46.0) * 1.8
+  waterline = max(height / 2.0, height / 10.0 + (18.2 - ledge) * meter)
+  side = 3.0 * meter
+  BoundingBox { x: (width - side) / 2.0, y: waterline - side / 2.0, width: side, height: side }
+}
+
+test "in any window, the words and buttons fit, and cover neither each other nor a new carving" {
+  set_time_limit(20m)
+  tab = if each(true, false) { open_phone() } else { open_well("/", is_drawn: false) }
+
+  // This has the longest caption and the longest season, and then as many captions as can show.
+  tab.visit("/?seed=1&day=6096")
+  tab.set_gpu_drawing(false)
+  tab.click("Pause")
+  wait(2s)
+  tab.click("Call the rain")
+  tab.click("Flow")
+  wait(2s)
+  expect tab.is_visible("In the last of the water, the thorns are the moon and stars.")
+
+  var faults = List<Text>()
+  for (width, height) in windows {
+    tab.resize(width, height)
+    (across, down) = (F64(width), F64(height))
+    pictures = [2.4, 6.0, 13.2].map(ledge => finished_picture(across, down, ledge))
+    boxes = tab.bounding_boxes(css("section :is(h1, h2, p, button), .zoom button, .toast"))
+    for index, box in boxes {
+      fits = 0.0 <= box.x <= across - box.width and 0.0 <= box.y <= down - box.height
+      if not fits or (boxes[..index] + pictures).any(other => other.overlaps(box)) {
+        faults.push("{width} by {height}: at {box.x.round()}, {box.y.round()}")
+      }
+    }
+  }
+
+  expect faults.join("\n") == ""
 }
