@@ -5,11 +5,10 @@
 :root { --font-sans: "Iowan Old Style", Palatino, Georgia, serif; --font-heading: var(--font-sans); }
 
 html, body { margin: 0; height: 100%; overflow: hidden; background: #21140f; }
-canvas { position: fixed; inset: 0; width: 100%; height: 100%; touch-action: none; }
+canvas { position: fixed; inset: 0; z-index: -2; width: 100%; height: 100%; touch-action: none; }
 .no-gpu { position: fixed; top: 40%; left: 50%; translate: -50%; }
 
 main { font-family: var(--font-sans); color: #f8e8cf; }
-canvas:focus-visible { outline: none; }
 
 /* The panels lie over the soil, and let the pointer through to it between their buttons. */
 .ledges, .almanac { position: fixed; bottom: 1.25rem; pointer-events: none; text-shadow: 0 1px 3px #000, 0 0 12px #000a; }
@@ -41,24 +40,31 @@ h1, .almanac h2 { margin: 0; font-weight: 400; }
 .zoom button { pointer-events: auto; }
 
 /* Toasts serve as the picture's captions. */
-.toasts { --toasts-inset: 0.75rem 0 auto 0; margin-inline: auto; width: max-content; max-width: calc(100vw - 7rem); }
+.toasts { --toasts-inset: 0.75rem 0 auto 0; margin-inline: auto; width: max-content; max-width: calc(100vw - 16rem); }
 .toast { border: none; background: #1c1310c8; color: #ffe9c2; font-size: 1.15rem; font-style: italic; }
 
-@media (max-width: 640px) {
-  .ledges { inset: auto 0.75rem 7.6rem; }
-  .ledges h1 { position: fixed; top: 0.9rem; font-size: 1.15rem; }
-  .ledges ul { display: flex; flex-wrap: wrap; justify-content: center; margin: 0; }
-  .ledges button { gap: 0.25rem; padding: 0.2rem 0.4rem; font-size: 0.85rem; }
-  .almanac { inset: auto 0.75rem 0.6rem; grid-template-columns: auto 1fr; align-items: baseline; gap: 0.3rem; }
-  .almanac h2 { font-size: 1.3rem; }
-  .almanac > div { grid-column: 1 / -1; justify-self: center; }
-}
-
-@media (max-width: 640px), (max-height: 520px) {
-  .ledges p, .ledges small { display: none; }
-}
-
-@media (max-height: 520px) {
+/* A small window has smaller words, and only the latest caption, to leave room for the carvings. */
+@media (max-width: 760px), (max-height: 520px) {
+  .ledges p, .ledges small, .toast:not(:first-child) { display: none; }
   .ledges h1 { max-width: 9rem; font-size: 1rem; }
   .ledges button { padding-block: 0; font-size: 0.85rem; }
+  .almanac { right: 0.75rem; max-width: 40vw; text-align: end; }
+  .almanac .row { justify-content: end; }
+  .almanac button:not(.icon) { padding-inline: 0.4rem; font-size: 0.85rem; }
+  .toast { font-size: 1rem; }
+}
+
+/* An upright phone has no room beside the well, so its panels are stacked below it. */
+@media (max-width: 640px) and (max-aspect-ratio: 4 / 5) {
+  main { display: flex; flex-direction: column; justify-content: end; box-sizing: border-box; position: fixed; inset: 0; padding: 0.6rem 0.75rem; }
+  .ledges, .almanac { position: relative; inset: auto; }
+  .ledges h1 { position: fixed; top: 0.9rem; max-width: calc(100vw - 8.5rem); font-size: 1.1rem; }
+  .ledges ul { display: flex; flex-wrap: wrap; justify-content: center; margin: 0; }
+  .ledges button { gap: 0.25rem; padding: 0.2rem 0.4rem; }
+  .almanac { max-width: none; grid-template-columns: auto 1fr; align-items: baseline; gap: 0.3rem; }
+  .almanac h2 { font-size: 1.3rem; }
+  .almanac p { font-size: 0.9rem; }
+  .almanac > div { grid-column: 1 / -1; justify-self: center; }
+  .almanac button:not(.icon) { padding-inline: 0.75rem; font-size: 1rem; }
+  .toasts { --toasts-inset: 3.2rem 0 auto 0; max-width: calc(100vw - 1.5rem); }
 }

@@ -185,6 +185,7 @@ test "holding down the key for Hurry doesn't cut a new carving's rest short" {
 test "each shortcut acts once, however long its key is held" {
   set_time_limit(20m)
   tab = open_well("/?seed=1&day=6100", is_drawn: false)
+  tab.resize(1000, 600)  // A smaller window would hide a second caption.
   for key in ["1", "2", "3", "4", "r", "f"] {
     tab.key_down(key)
     tab.click("Sails?")

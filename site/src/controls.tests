@@ -13,10 +13,11 @@ test "on a touch screen, a caption is clear of the title and zoom, and the carvi
   expect pairs.count(((a, b)) => tab.bounding_box(css(a)).overlaps(tab.bounding_box(css(b)))) == 0
 }
 
-// These include the sizes on both sides of each place where the style sheet changes the layout.
+// These are phones, a laptop, and sizes near where the style sheet changes the layout.
 const windows = [
   (320, 480), (320, 568), (360, 640), (390, 800), (480, 521), (568, 320), (640, 360), (640, 520),
   (640, 521), (640, 639), (640, 640), (641, 521), (641, 900), (667, 375), (844, 390), (1280, 800),
+  (480, 599), (480, 600), (640, 799), (640, 800), (760, 521), (761, 520), (761, 521), (761, 700),
 ]
 
 // Where the middle three meters of a whole carving are, with the camera leaning in. It won't show
