@@ -59,3 +59,14 @@ test "in any window, the words and buttons fit, and cover neither each other nor
 
   expect faults.join("\n") == ""
 }
+
+test "in any window, the help opens at its beginning" {
+  set_time_limit(20m)
+  tab = open_well("/?seed=1", is_drawn: false)
+  for (width, height) in windows {
+    tab.resize(width, height)
+    tab.press("?")
+    expect tab.bounding_box(css("dialog h2")).y > tab.bounding_box(css("dialog")).y
+    tab.press("escape")
+  }
+}
