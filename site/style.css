@@ -9,6 +9,7 @@ canvas { position: fixed; inset: 0; z-index: -2; width: 100%; height: 100%; touc
 .no-gpu { position: fixed; top: 40%; left: 50%; translate: -50%; }
 
 main { font-family: var(--font-sans); color: #f8e8cf; }
+dialog h2:focus-visible { outline: none; }
 
 /* The panels lie over the soil, and let the pointer through to it between their buttons. */
 .ledges, .almanac { position: fixed; bottom: 1.25rem; pointer-events: none; text-shadow: 0 1px 3px #000, 0 0 12px #000a; }

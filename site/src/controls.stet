@@ -120,7 +120,7 @@ view Help() {
   live seed = visit.world.timeline.well.climate.seed
 
   <dialog.Dialog aria-label="About this well" on.close={@shows_help = false}>
-    <h2>"Well number {@seed}"</h2>
+    <h2 tabindex="-1" autofocus>"Well number {@seed}"</h2>
     <p>
       "The masons carved only half of everything, and left the rest to the water. Rain takes 24 days to sink to the well. The lowest carving needs a terrible drought, and the highest is whole once in a lifetime."
     </p>
@@ -137,7 +137,7 @@ view Help() {
       >
         "Find another well"
       </button>
-      <button class="primary" autofocus on.click={@shows_help = false}>"Stay here"</button>
+      <button class="primary" on.click={@shows_help = false}>"Stay here"</button>
     </footer>
   </dialog.Dialog>
 }
