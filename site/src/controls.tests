@@ -47,6 +47,7 @@ test "in any window, the words and buttons fit, and cover neither each other nor
   for (width, height) in windows {
     tab.resize(width, height)
     (across, down) = (F64(width), F64(height))
+    tab.point_at(css("canvas"), across / 2.0, down / 2.0)  // This fails if anything is in front.
     pictures = [2.4, 6.0, 13.2].map(ledge => finished_picture(across, down, ledge))
     boxes = tab.bounding_boxes(css("section :is(h1, h2, p, button), .zoom button, .toast"))
     for index, box in boxes {
