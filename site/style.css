@@ -5,7 +5,7 @@
 :root { --font-sans: "Iowan Old Style", Palatino, Georgia, serif; --font-heading: var(--font-sans); }
 
 html, body { margin: 0; height: 100%; overflow: hidden; background: #21140f; }
-canvas { position: fixed; inset: 0; z-index: -2; width: 100%; height: 100%; touch-action: none; }
+canvas { position: fixed; inset: 0; width: 100%; height: 100%; touch-action: none; }
 .no-gpu { position: fixed; top: 40%; left: 50%; translate: -50%; }
 
 main { font-family: var(--font-sans); color: #f8e8cf; }
@@ -58,6 +58,7 @@ h1, .almanac h2 { margin: 0; font-weight: 400; }
 /* An upright phone has no room beside the well, so its panels are stacked below it. */
 @media (max-width: 640px) and (max-aspect-ratio: 4 / 5) {
   main { display: flex; flex-direction: column; justify-content: end; box-sizing: border-box; position: fixed; inset: 0; padding: 0.6rem 0.75rem; }
+  canvas { z-index: -2; } /* The panels' shade lies between it and them. */
   .ledges, .almanac { position: relative; inset: auto; }
   .ledges h1 { position: fixed; top: 0.9rem; max-width: calc(100vw - 8.5rem); font-size: 1.1rem; }
   .ledges ul { display: flex; flex-wrap: wrap; justify-content: center; margin: 0; }
