@@ -81,6 +81,13 @@ pub fn Timeline.call_shower(edit self) -> Bool {
 pub fn Timeline.level(self) -> F32 {
   claim if @fraction == 0 { result == F32(@well.level) / 1000 }
 
+  // It moves evenly through the day, to a millimeter.
+  spec today = F32(@well.level) / 1000
+  spec tomorrow = F32(@well.next_level()) / 1000
+  claim if 0 <= @fraction <= 1 {
+    (result - today - (tomorrow - today) * @fraction).abs() <= 0.001
+  }
+
   mix(meters(@well.level), meters(@well.next_level()), @fraction)
 }
 

@@ -40,6 +40,19 @@ test "from any day, a wait ends on the very next day that its carving is whole" 
   expect timeline.well == unwatched and timeline.level() == ledge_of(carving)
 }
 
+test "the longest wait ends within a minute at any frame rate, even if some frames take no time" {
+  per_second = each(10, 60, 144, 1000)
+  var timeline = Timeline(1, 13_700)
+  timeline.wait_for(:cranes)
+  for _ in 0..60 * per_second {
+    timeline.advance(1 / F32(per_second))
+    timeline.advance(0)
+    expect 0 <= timeline.fraction < 1
+  }
+
+  expect timeline.whole() == :cranes and timeline.pace == :paused
+}
+
 test "even in a hurry, time rests for seven seconds at each new carving" {
   var timeline = Timeline(each(1, 2, 3), 0), steps_whole = [0; 7]
   timeline.set_pace(:hurrying)

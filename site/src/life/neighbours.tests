@@ -24,3 +24,13 @@ test "everyone gets down to the water, stoops, and gets home again" {
     expect is_home
   }
 }
+
+test "everyone grows a year older each year, until a child takes their place at 78" {
+  for neighbour in gather(9) {
+    for year in 0..600 {
+      (age, next) = (neighbour.age(F32(year)), neighbour.age(F32(year + 1)))
+      expect 6 <= age < 78
+      expect (next - age - 1).abs() < 0.01 or (age > 76.99 and next < 7.01)
+    }
+  }
+}
