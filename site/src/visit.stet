@@ -51,7 +51,9 @@ pub fn tap(x: F64, y: F64) {
 pub fn drop_pebble_in_middle() { @world.drop_pebble(vec2(0, @world.timeline.level() / 2)) }
 
 // Even a narrow window shows this much of the fields.
-pub fn plant_tree_anywhere() { plant_tree(vec2(F32(Random.below(440)) / 10 - 22, ground + 0.5)) }
+pub fn plant_tree_anywhere() {
+  plant_tree(vec2(F32(Random.below(440)) / 10 - 22, ground + 0.5))
+}
 
 fn plant_tree(at: Vec2) {
   if not @world.plant_tree(at) { toasts.show("The fields have no room for another tree.") }
