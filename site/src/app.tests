@@ -1,8 +1,8 @@
 import test_tabs { becomes_true, css, open_tab, wait }
 import ./life/creatures
 import ./looking {
-  almanac, bright_lines, brightness, carving_names, color, difference, drag, is_leaf, is_sandstone,
-  is_vivid, open_well, row, skip, touch,
+  almanac, bright_lines, brightness, carving_names, color, difference, drag, expect_whole_for,
+  is_leaf, is_sandstone, is_vivid, open_well, row, skip, touch,
 }
 import ./world { World }
 
@@ -170,6 +170,19 @@ test "on the way to the cranes, the fish get their seven seconds, though the rai
 
   wait(1s)
   expect tab.count(css(".whole")) == 0 and tab.attribute("Sails?", "aria-pressed") == "true"
+}
+
+test "a second into the fish's rest, Linger keeps them for six more, and Hurry moves on at once" {
+  set_time_limit(20m)
+  tab = open_well("/?seed=7", is_drawn: false)
+  for (pace, time_left) in [("Linger", 6s), ("Hurry", 0s)] {
+    tab.visit("/?seed=7&day=222")
+    expect becomes_true(15s, () => tab.is_visible("The ridges become fish."))
+    wait(1s)
+    tab.click(pace)
+    expect tab.attribute(pace, "aria-pressed") == "true"
+    expect_whole_for(tab, "Fish", time_left)
+  }
 }
 
 test "holding down the key for Hurry doesn't cut a new carving's rest short" {

@@ -65,6 +65,14 @@ pub fn almanac(tab: BrowserTab) -> List<Text> { tab.texts(css(".almanac h2, .alm
 
 pub fn carving_names(tab: BrowserTab) -> Text { tab.texts(css(".ledges b, .ledges i")).join(" ") }
 
+// This is right to two frames either way.
+pub fn expect_whole_for(tab: BrowserTab, name: Str, time: Duration) {
+  wait(max(time - 200ms, 0s))
+  expect tab.texts(css(".whole b")) == [name]
+  wait(400ms)
+  expect tab.count(css(".whole")) == 0
+}
+
 pub fn is_leaf(seen: TestColor) -> Bool { seen.g > seen.r and seen.g > seen.b + 20 }
 
 // Nothing but cloth and brass is as strongly colored as this.

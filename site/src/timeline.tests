@@ -67,6 +67,18 @@ test "even in a hurry, time rests for seven seconds at each new carving" {
   expect steps_whole.all(steps => 70 <= steps <= 71)
 }
 
+test "Linger leaves the fish the rest of their seven seconds, and then the days pass at its pace" {
+  var timeline = Timeline(7, 222)
+  while timeline.honored is none { timeline.advance(0.1) }
+  run_for(edit timeline, 1)
+  timeline.set_pace(:lingering)
+  for _ in 0..59 { timeline.advance(0.1) }
+  expect timeline.well.day == 227 and timeline.whole() == :fish and timeline.level() == 9.6
+
+  run_for(edit timeline, 10)
+  expect timeline.speed == 1.2 and 235 <= timeline.well.day <= 239
+}
+
 test "the pace makes no difference to the well" (paces: List<Pace>) {
   var timeline = Timeline(5, 0)
   for pace in paces {
