@@ -46,7 +46,13 @@ pub fn Timeline.new(seed: u32, day: Int) -> Timeline {
 
 pub fn Timeline.set_pace(edit self, pace: Pace) {
   claim identical(@well, old @well) and @pace == pace and @awaited is none
-  claim if pace == :paused { @honored == old @honored and identical(@rest, old @rest) }
+
+  // Only Flow and Hurry take anything from a rest.
+  claim if pace is :flowing | :hurrying {
+    @honored is none and @rest == 0
+  } else {
+    @honored == old @honored and identical(@rest, old @rest)
+  }
 
   (@pace, @awaited) = (pace, none)
   if pace != :paused { @end_rest() }
@@ -56,6 +62,9 @@ pub fn Timeline.set_pace(edit self, pace: Pace) {
 pub fn Timeline.wait_for(edit self, carving: Carving) {
   claim identical(@well, old @well)
   claim @awaited == carving or (@honored == carving and @pace == :paused and @awaited is none)
+
+  // Choosing the carving that's whole gives it a full rest.
+  claim if old @whole() == carving { @honored == carving and @rest == 7 }
 
   @awaited = carving
   if @whole() == carving { @rest_at(carving, true) } else { @end_rest() }

@@ -132,8 +132,13 @@ fn Visit.step(edit self) {
 
 fn Visit.act(edit self, whim: Whim) {
   if @new_carving() is some(carving) {
-    stays = [Whim.call_shower, :set_pace(:paused), :wait_for(carving)].has(whim)
-    if not stays { @has_moved_on[Int(carving)] = true }
+    moves_on = match whim {
+      :set_pace(pace) => pace is :flowing | :hurrying
+      :wait_for(other) => other != carving
+      :call_shower => false
+    }
+
+    if moves_on { @has_moved_on[Int(carving)] = true }
   }
 
   match whim {
