@@ -55,7 +55,7 @@ pub fn Timeline.set_pace(edit self, pace: Pace) {
   }
 
   (@pace, @awaited) = (pace, none)
-  if pace != :paused { @end_rest() }
+  if pace is :flowing | :hurrying { @end_rest() }
 }
 
 // Lets the years fly until this carving is whole, and pauses there.
