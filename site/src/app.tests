@@ -185,6 +185,24 @@ test "a second into the fish's rest, Linger keeps them for six more, and Hurry m
   }
 }
 
+test "the cranes neither come nor go while the help is being read" {
+  set_time_limit(20m)
+  tab = open_well("/?seed=7&day=12127", is_drawn: false)
+  opened_at = almanac(tab)
+  tab.click("About the well")
+  wait(30s)
+  tab.click("Stay here")
+  expect almanac(tab) == opened_at and carving_names(tab).starts_with("Sails?")
+
+  caption = "Once in a lifetime, the sails are cranes in flight."
+  expect becomes_true(15s, () => tab.is_visible(caption))
+  wait(2s)
+  tab.click("About the well")
+  wait(30s)
+  tab.click("Stay here")
+  expect_whole_for(tab, "Cranes", 5s)
+}
+
 test "holding down the key for Hurry doesn't cut a new carving's rest short" {
   set_time_limit(20m)
   tab = open_well("/?seed=1&day=205", is_drawn: false)
