@@ -203,6 +203,29 @@ test "the cranes neither come nor go while the help is being read" {
   expect_whole_for(tab, "Cranes", 5s)
 }
 
+// The help lists the keys, so its reader may well try them.
+test "at any pace, in a wait or in a rest, the help leaves time as it found it, whatever is pressed" {
+  set_time_limit(20m)
+  tab = open_well("/?seed=7&day=226", is_drawn: false)
+  expect becomes_true(15s, () => tab.is_visible("The ridges become fish."))
+
+  // The first two leave the fish resting, which the keys mustn't end.
+  for choice in ["Pause", "Linger", "Flow", "Hurry", "Sails?"] {
+    tab.click(choice)
+    wait(1s)
+    before = tab.texts(css(".almanac h2, .almanac p, .whole, section [aria-pressed=true]"))
+    tab.press("?")
+    for key in ["4", "3", "2", "1", "r"] {
+      wait(300ms)
+      tab.press(key)
+    }
+
+    tab.press("escape")
+    expect tab.texts(css(".almanac h2, .almanac p, .whole, section [aria-pressed=true]")) == before
+    if choice == "Linger" { expect_whole_for(tab, "Fish", 5s) }
+  }
+}
+
 test "holding down the key for Hurry doesn't cut a new carving's rest short" {
   set_time_limit(20m)
   tab = open_well("/?seed=1&day=205", is_drawn: false)
