@@ -200,7 +200,12 @@ test "the cranes neither come nor go while the help is being read" {
   tab.click("About the well")
   wait(30s)
   tab.click("Stay here")
-  expect_whole_for(tab, "Cranes", 5s)
+
+  // The flood outlasts their rest by ten days, which take two seconds to flow by.
+  wait(5s + 1500ms)
+  expect tab.texts(css(".whole b")) == ["Cranes"] and almanac(tab)[1].starts_with("The great flood")
+  wait(1s)
+  expect almanac(tab)[1].starts_with("Monsoon")
 }
 
 // The help lists the keys, so its reader may well try them.

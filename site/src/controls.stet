@@ -23,7 +23,7 @@ const commands: List<Command<Action>> = [
 ]
 
 var listener = shortcuts.Listener()
-var shows_help = false
+pub var shows_help = false
 
 // A key that's held down is one choice, and not many.
 pub fn press(key: KeyEvent) {

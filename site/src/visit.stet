@@ -25,12 +25,13 @@ table caption(carving: Carving) -> Str {
   :cranes      => "Once in a lifetime, the sails are cranes in flight."
 }
 
-pub fn step(seconds: F32) {
+pub fn step(seconds: F32, holds_time: Bool) {
   (width, height) = Window.size()
   @world.camera.resize(F64(width), F64(height))
 
   honored_before = @world.timeline.honored
-  @world.step(seconds, may_lean: not Window.matches_media("(prefers-reduced-motion: reduce)"))
+  may_lean = not Window.matches_media("(prefers-reduced-motion: reduce)")
+  @world.step(seconds, may_lean: may_lean, holds_time: holds_time)
   if @world.timeline.honored is some(carving) and honored_before != carving {
     toasts.show(caption(carving), duration: 7s)
   }

@@ -56,9 +56,13 @@ pub fn World.drop_pebble(edit self, at: Vec2) {
 // Returns false if there's no room.
 pub fn World.plant_tree(edit self, at: Vec2) -> Bool { trees.plant(edit @trees, at, @years()) }
 
-pub fn World.step(edit self, seconds: F32, may_lean: Bool = true) {
+// While time is held, life goes on around the well, as it does in a pause.
+pub fn World.step(edit self, seconds: F32, may_lean: Bool = true, holds_time: Bool = false) {
+  // No day passes, and the pace, the wait and what's left of the rest are kept.
+  claim if holds_time { identical(@timeline, old @timeline) }
+
   @time += seconds
-  @timeline.advance(seconds)
+  if not holds_time { @timeline.advance(seconds) }
   level = @timeline.level()
   leans = @follows_water or (may_lean and @timeline.is_momentous())
   @camera.step(seconds, level, leans)

@@ -11,6 +11,20 @@ test "the fish come alive only after the reflection has had its moment" {
   expect world.awake[Int(Carving.fish)] > 0 and world.awake.count(seconds => seconds > 0) == 1
 }
 
+test "the cranes get their seven seconds on day 12130, however long time is held" {
+  var world = World(7, 12_127)
+  for _ in 0..300 { world.step(0.1, holds_time: true) }
+  expect world.timeline.well.day == 12_127
+
+  while world.timeline.honored is none { world.step(0.1) }
+  for _ in 0..20 { world.step(0.1) }
+  for _ in 0..300 { world.step(0.1, holds_time: true) }
+  for _ in 0..49 { world.step(0.1) }
+  expect world.timeline.well.day == 12_130 and world.timeline.honored == :cranes
+  for _ in 0..2 { world.step(0.1) }
+  expect world.timeline.honored is none and world.timeline.fraction > 0
+}
+
 test "eighteen trees can be planted, and no more" {
   var world = World(1, 0)
   for x in 0..18 { expect world.plant_tree(vec2(F32(x), 27)) }
