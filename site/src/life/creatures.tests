@@ -1,4 +1,5 @@
 import ../weather { Weather }
+import ../world { World }
 
 test "fish and turtles stay in the water, and the rest stay out of it" (
   carving: Carving,
@@ -16,6 +17,24 @@ test "fish and turtles stay in the water, and the rest stay out of it" (
     } else {
       expect at.y > level - 0.001
     }
+  }
+}
+
+// Whether it's seen on the frieze that stands on this ledge, or on that frieze's reflection.
+fn Creature.covers(self, ledge: F32) -> Bool {
+  reach = max(@quad.across.length(), @quad.down.length())
+  @opacity > 0 and abs(@quad.center.y - ledge) < 1.45 + reach
+}
+
+test "no lotus lies over the turtles or the butterflies at any moment of their rest" {
+  (opened, carving, day) = each((876, Carving.turtles, 882), (1722, Carving.butterflies, 1725))
+  var world = World(7, opened)
+  while world.timeline.honored is none { world.step(0.1) }
+  expect world.timeline.honored == carving and world.timeline.well.day == day
+  while world.timeline.honored == carving {
+    lotuses = of(:lotuses, F32(world.awake[Int(Carving.lotuses)]), world.scene(800))
+    expect lotuses.size == 4 and not lotuses.any(lotus => lotus.covers(layout.ledge_of(carving)))
+    world.step(0.1)
   }
 }
 
