@@ -38,6 +38,33 @@ test "no lotus lies over the turtles or the butterflies at any moment of their r
   }
 }
 
+test "no creature that has left the wall covers any whole carving" (seconds: u16, awake: u8) {
+  for whole in Carving.all {
+    level = layout.ledge_of(whole)
+    scene = Scene { time: F32(seconds), pixel: 0.1, level, years: 0, weather: Weather {} }
+    for carving in Carving.all {
+      expect not of(carving, waking_seconds + F32(awake), scene).any(one => one.covers(level))
+    }
+
+    // The lotuses have a moment to slip off their own carving. In a hurry, the water may reach
+    // another ledge before that's over.
+    slipping: F32 = if whole == :lotuses { 3.5 } else { 0 }
+    expect not of(:lotuses, slipping + F32(awake) / 30, scene).any(lotus => lotus.covers(level))
+  }
+}
+
+test "between ledges the lotuses float in full view, and they never blink as the water moves" {
+  var last: F32 = 0
+  for centimeters in 240..=2400 {
+    level = F32(centimeters) / 100
+    scene = Scene { time: 0, pixel: 0.1, level, years: 0, weather: Weather {} }
+    opacity = of(:lotuses, waking_seconds, scene)[0].opacity
+    expect abs(opacity - last) < 0.03
+    if centimeters > 450 and 60 < (centimeters - 240) % 360 < 300 { expect opacity == 1 }
+    last = opacity
+  }
+}
+
 // The farthest that any of them is seen to go in a fiftieth of a second, in meters.
 fn longest_leap(carving: Carving, time: F32, awake: F32) -> F32 {
   scene = Scene { time, pixel: 0.1, level: layout.ledge_of(carving), years: 0, weather: Weather {} }
