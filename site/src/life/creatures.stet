@@ -5,7 +5,7 @@ import graphics { RenderPass }
 import shading { Quad, Vec2, abs, cos, mix, modulo, sin, smoothstep, step, vec2, white }
 import ../carved/friezes { Frieze }
 import ../carved/motifs
-import ../layout { ground, half_width }
+import ../layout { ground, half_width, ledge_of }
 import ../rules/carvings { Carving }
 import ../scene { Scene }
 import ../shapes { hash }
@@ -35,6 +35,8 @@ pub fn of(carving: Carving, awake: F32, scene: Scene) -> List<Creature> {
   if awake == 0 { return [] }
   (kind, carved) = (nature(carving), friezes.places(carving))
   freedom = smoothstep(0, waking_seconds, awake)
+  off_wall = smoothstep(0, waking_seconds / 2, awake)
+  fading = if carving == :lotuses { giving_way(off_wall, scene) } else { 0 }
 
   // The cranes' laps begin when they wake, so that none ends while they're leaving the wall.
   time = if carving == :cranes { awake } else { scene.time }
@@ -45,7 +47,7 @@ pub fn of(carving: Carving, awake: F32, scene: Scene) -> List<Creature> {
     course = if carving is :stars | :lotuses { start.across } else { ahead - here }
     heading =
       start.across.normalize_or_zero().mix(course.normalize_or_zero(), freedom).normalize_or_zero()
-    size = mix(start.down.length(), kind.size, smoothstep(0, waking_seconds / 2, awake))
+    size = mix(start.down.length(), kind.size, off_wall)
     wings = 0.72 + 0.28 * cos(kind.wingbeat * (scene.time + F32(index) * 0.3))
     Creature {
       quad: Quad {
@@ -53,7 +55,7 @@ pub fn of(carving: Carving, awake: F32, scene: Scene) -> List<Creature> {
         across: heading * (size * motifs.width(carving) / 2),
         down: heading.perpendicular() * (size * wings),
       },
-      opacity: smoothstep(0, 1.5, awake) * presence(carving, here, freedom, scene),
+      opacity: smoothstep(0, 1.5, awake) * presence(carving, here, freedom, scene) * (1 - fading),
     }
   })
 }
@@ -67,6 +69,18 @@ fn presence(carving: Carving, at: Vec2, freedom: F32, scene: Scene) -> F32 {
     :butterflies | :dragonflies => (1 - scene.weather.drought) * (1 - scene.weather.night)
     :cranes => smoothstep(58, 50, abs(at.x))
   }
+}
+
+// The lotuses float just where a carving is finished, so they fade as the water wets one. Their own
+// carving lets them be seen until they're off its wall.
+fn giving_way(off_wall: F32, scene: Scene) -> F32 {
+  var most: F32 = 0
+  for carving in Carving.all {
+    share = if carving == :lotuses { off_wall } else { 1 }
+    most = max(most, scene.wetting(ledge_of(carving)) * share)
+  }
+
+  most
 }
 
 // They keep clear of the waterline, where a carving may be whole. Only the lotuses float on it, by

@@ -65,6 +65,11 @@ test "between ledges the lotuses float in full view, and they never blink as the
   }
 }
 
+test "the lotuses are still seen to slip off their own carving" {
+  scene = Scene { time: 0, pixel: 0.1, level: 13.2, years: 0, weather: Weather {} }
+  expect of(:lotuses, 1.3, scene).all(lotus => lotus.opacity > 0.6)
+}
+
 // The farthest that any of them is seen to go in a fiftieth of a second, in meters.
 fn longest_leap(carving: Carving, time: F32, awake: F32) -> F32 {
   scene = Scene { time, pixel: 0.1, level: layout.ledge_of(carving), years: 0, weather: Weather {} }
