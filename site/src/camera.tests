@@ -71,3 +71,15 @@ test "however the viewer got there, it leans from what looks like the whole pict
     expect camera.view() == chosen
   }
 }
+
+fn Camera.middle(self) -> Vec2 { @place_under(@width / 2.0, @height / 2.0) }
+
+test "a phone that's zoomed in on the turtles stays on them when it's turned, and turned back" {
+  var camera = window(390.0, 800.0)
+  camera.follow(Motion { x: 195.0, y: 400.0, scale: 4.0 })
+  camera.follow(Motion { x: 195.0, y: 400.0, dy: (6.4 - 18.2) * 4.0 * 390.0 / 46.0 })
+  for (width, height) in [(390.0, 800.0), (800.0, 390.0), (390.0, 800.0)] {
+    camera.resize(width, height)
+    expect (camera.middle() - vec2(0, 6.4)).length() < 0.01 and camera.current().scale == 4.0
+  }
+}
