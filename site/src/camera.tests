@@ -83,3 +83,29 @@ test "a phone that's zoomed in on the turtles stays on them when it's turned, an
     expect (camera.middle() - vec2(0, 6.4)).length() < 0.01 and camera.current().scale == 4.0
   }
 }
+
+// How far the middle can go from the picture's own, before an edge of the picture would show. The
+// picture is 70 m by 41, and is extended to fill a window that shows more than that.
+fn room_to_pan(width: F64, height: F64, scale: F64) -> Vec2 {
+  shown = vec2(F32(width), F32(height)) / F32(min(width / 46.0, height / 41.0))
+  (vec2(max(shown.x, 70), shown.y) - shown / F32(scale)) / 2
+}
+
+test "through any changes of window, the middle stays in its place as nearly as the edges allow" (
+  percent: u8,
+  pan: (i8, i8),
+  windows: List<(u8, u8)>,
+) {
+  scale = 1.0 + F64(percent) / 51.0
+  var camera = if each(true, false) { window(390.0, 800.0) } else { window(1280.0, 600.0) }
+  camera.follow(Motion { x: 200.0, y: 300.0, scale })
+  camera.follow(Motion { x: 0.0, y: 0.0, dx: F64(pan.0) * 20.0, dy: F64(pan.1) * 20.0 })
+  for (across, down) in windows {
+    (width, height) = (300.0 + F64(across) * 10.0, 300.0 + F64(down) * 10.0)
+    (before, room) = (camera.middle() - vec2(0, 18.2), room_to_pan(width, height, scale))
+    camera.resize(width, height)
+    nearest = vec2(before.x.clamp(-room.x, room.x), 18.2 + before.y.clamp(-room.y, room.y))
+    expect (camera.middle() - nearest).length() < 0.01
+    expect (camera.current().scale - scale).abs() < 0.001
+  }
+}
