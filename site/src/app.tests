@@ -143,6 +143,22 @@ test "the wheel zooms in, and once it's turned back the camera leans in on a car
   expect tab.texts(css(".ledges [aria-pressed=true]")) == ["Fans?"]
 }
 
+test "after a phone is turned, a touch in the middle finds the carving that was zoomed in on" {
+  set_time_limit(20m)
+  tab = open_well("/?seed=1&day=6150", is_drawn: false)
+  tab.click("Pause")
+  tab.resize(390, 800)
+  wait(200ms)
+  while tab.is_enabled("Zoom in") { tab.click("Zoom in") }
+
+  // At 51 pixels to a meter, this brings the middle down to 6.4 m.
+  for _ in 0..4 { drag(tab, 0.0, -150.0) }
+  tab.resize(800, 390)
+  wait(200ms)
+  tab.click(css("canvas"))
+  expect tab.texts(css(".ledges [aria-pressed=true] b")) == ["Turtles"]
+}
+
 test "a carving is named, dated and announced once it has been whole" {
   set_time_limit(20m)
   tab = open_well("/?seed=1", is_drawn: false)

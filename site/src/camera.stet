@@ -30,12 +30,31 @@ pub type Camera {
 
 pub fn Camera.new() -> Camera { Camera {} }
 
+// A Zoom is a share of the picture, which spans more meters in some windows than in others. So it's
+// converted, to keep the same place in the middle.
 pub fn Camera.resize(edit self, width: F64, height: F64) {
-  (@width, @height) = (max(width, 1.0), max(height, 1.0))
+  size = (max(width, 1.0), max(height, 1.0))
+  if size == (@width, @height) { return }
+
+  (old_across, old_down) = @picture_meters()
+  (@width, @height) = size
+  (across, down) = @picture_meters()
+  @chosen = Zoom(
+    scale: @chosen.scale,
+    x: 0.5 + (@chosen.x - 0.5) * old_across / across,
+    y: 0.5 + (@chosen.y - 0.5) * old_down / down,
+  )
+
+  // A motion that goes nowhere still brings the view within the picture's edges.
+  @move_chosen(Motion { x: 0.0, y: 0.0 })
 }
 
 pub fn Camera.follow(edit self, motion: Motion) {
   (@chosen, @lean, @is_overruled) = (@current(), 0, true)
+  @move_chosen(motion)
+}
+
+fn Camera.move_chosen(edit self, motion: Motion) {
   (width, height) = @picture_size()
   @chosen.follow(motion, Extent(@width, width), Extent(@height, height), closest_scale)
 }
@@ -78,9 +97,14 @@ pub fn Camera.current(self) -> Zoom {
   )
 }
 
-// These two describe the picture before any zoom.
+// These three describe the picture before any zoom.
 fn Camera.pixels_per_meter(self) -> F64 { min(@height / picture_height, @width / least_width) }
 
 fn Camera.picture_size(self) -> (F64, F64) {
   (max(picture_width * @pixels_per_meter(), @width), @height)
+}
+
+fn Camera.picture_meters(self) -> (F64, F64) {
+  (width, height) = @picture_size()
+  (width / @pixels_per_meter(), height / @pixels_per_meter())
 }
