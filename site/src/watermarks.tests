@@ -1,4 +1,4 @@
-test "each monsoon leaves a line at its highest level, and the last sixty remain" {
+test "each monsoon that comes leaves a line at its highest level, and sixty years of them remain" {
   var aging = Well(1), marks = Watermarks(), highest = List.filled(70, 0)
   while aging.day < 70 * 360 - 1 {
     aging.pass_day(false)
@@ -8,5 +8,8 @@ test "each monsoon leaves a line at its highest level, and the last sixty remain
     expect aging.level <= marks.damp_to < aging.level + 3000
   }
 
-  expect marks.crests == highest[10..] and marks.crests.has(24_000)
+  // The monsoon fails in this well's seventeenth year.
+  expected =
+    List.filled_by(60, index => if 10 + index == 16 { none } else { some(highest[10 + index]) })
+  expect marks.crests == expected and marks.crests.has(24_000)
 }

@@ -45,13 +45,17 @@ fn draw_flood_lines(edit pass: RenderPass, marks: Watermarks, scene: Scene) {
 
 // Lines fade as they age, except for the great flood's.
 fn flood_lines(marks: Watermarks) -> List<FloodLine> {
-  List.filled_by(marks.crests.size, index => {
-    (crest, age) = (marks.crests[index], F32(marks.crests.size - index))
-    FloodLine {
+  var lines = List<FloodLine>()
+  for index, mark in marks.crests {
+    crest = mark else continue
+    age = F32(marks.crests.size - index)
+    lines.push(FloodLine {
       y: meters(crest),
       strength: if crest == highest_ledge { 1 } else { 0.25 + 0.6 * exp(-age / 8) },
-    }
-  })
+    })
+  }
+
+  lines
 }
 
 fn across_the_well(bottom: F32, top: F32) -> Quad {
