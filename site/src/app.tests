@@ -337,6 +337,21 @@ test "the great flood leaves a line under the highest ledge" {
   expect row(tab, 3.0, 23.95, 10).sum(brightness) / 10 < before - 40
 }
 
+test "a flood line is plain on a gallery's pillars, and isn't in the dark between them" {
+  set_time_limit(20m)
+
+  // This is the same day of summer, two years before the line at 12.404 m.
+  tab = open_well("/?seed=7&day=156")
+  (pillars, bays) = ([-4.55, -0.95, 0.85, 2.65], [-3.6, 0.0, 1.8, 3.6])
+  clean = (pillars.map(x => color(tab, x, 12.35)), bays.map(x => color(tab, x, 12.35)))
+  tab.visit("/?seed=7&day=876")
+  wait(300ms)
+  for index in 0..4 {
+    expect difference(color(tab, bays[index], 12.35), clean.1[index]) < 4
+    expect brightness(color(tab, pillars[index], 12.35)) < brightness(clean.0[index]) - 40
+  }
+}
+
 test "a neighbour comes down and stoops at the water, and friends sit in a dry gallery" {
   set_time_limit(20m)
   tab = open_well("/?seed=1&day=480")
