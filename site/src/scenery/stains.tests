@@ -1,5 +1,6 @@
 import ../rules/well { Well }
 import ../timeline { Timeline }
+import ../weather { Weather }
 
 test "the failed monsoon leaves no line between those of the years on either side" {
   heights = flood_lines(Timeline(7, 6900).marks).map(line => line.y)
@@ -24,6 +25,37 @@ test "in any year, the walls have a line for each monsoon that came in the last 
       }
 
       expect flood_lines(marks).map(line => line.y) == expected
+    }
+  }
+}
+
+// The water is low, and the picture is as large as it is on a laptop.
+const dry_day = Scene { time: 0, pixel: 0.05, level: 2.4, years: 0, weather: Weather {} }
+
+// Pillars stand 1.8 m apart, and their brackets leave a little under a meter open between them.
+test "no line, at any height, leaves anything in any opening of a gallery" (
+  height: u8,
+  across: i8,
+) {
+  for storey in 0..6 {
+    floor = 2.4 + F32(storey) * 3.6 + 1.7
+    line = FloodLine { y: floor + F32(height) / 255 * 2.3, strength: 1 }
+    for bay in -3 - storey..=3 + storey {
+      for row in 1..31 {
+        at = vec2(F32(bay) * 1.8 + F32(across) / 300, floor + F32(row) * 0.05)
+        expect line.color_at(at, dry_day) == shading.transparent
+      }
+    }
+  }
+}
+
+test "every line of a lifetime plainly darkens the pillars, walls and stairs" (seed: u32) {
+  set_time_limit(2m)
+  for line in flood_lines(Timeline(seed, 60 * 360).marks).filter(line => line.y > 5) {
+    for x in [-2.7, 0.9, layout.half_width(line.y) + 0.8] {
+      at = vec2(x, line.y - 0.06)
+      (stone, stain) = (masonry.color_at(at, dry_day), line.color_at(at, dry_day))
+      expect (stone * (1 - stain.a) + stain.rgb()).r < stone.r * 0.65
     }
   }
 }
