@@ -33,7 +33,9 @@ pub fn color_at(at: Vec2, scene: Scene) -> Rgb {
 // The far wall of the well, which is all that lies between the two flights of stairs.
 fn wall_at(at: Vec2, scene: Scene) -> Rgb {
   height = modulo(at.y - lowest_ledge, storey_height)
-  stone = if height > gallery_roof {
+  stone = if is_gallery(at.y) {
+    gallery(at, height - gallery_floor, scene)
+  } else if height > gallery_roof {
     beam(at, height - gallery_roof, scene)
   } else if at.y < lowest_ledge {
     Stone { color: blocks(at, vec2(1.2, 0.5), scene) * 0.6, sunlit: 0.5 }
@@ -41,15 +43,25 @@ fn wall_at(at: Vec2, scene: Scene) -> Rgb {
     frieze_ground(at, height, scene)
   } else if at.y > ground - 0.6 {
     beam(at, (height - frieze_height) * 0.64, scene)
-  } else if height < gallery_floor {
-    Stone { color: sandstone(at), sunlit: smoothstep(0, 0.1, height - frieze_height) }
   } else {
-    gallery(at, height - gallery_floor, scene)
+    Stone { color: sandstone(at), sunlit: smoothstep(0, 0.1, height - frieze_height) }
   }
 
   // The rim of the well throws a slanting shadow on the deeper storeys.
   in_sun = smoothstep(-2.5, 2.5, at.y - 13 + at.x * 0.55)
   stone.color * scene.well_light(stone.sunlit * mix(0.6, 1, in_sun))
+}
+
+fn is_gallery(y: F32) -> Bool {
+  lowest_ledge <= y <= ground - 0.6
+    and gallery_floor <= modulo(y - lowest_ledge, storey_height) <= gallery_roof
+}
+
+// How much of a pixel is not the dark between a gallery's front pillars.
+pub fn solidity(at: Vec2, scene: Scene) -> F32 {
+  if shaft_distance(at) > 0 or not is_gallery(at.y) { return 1 }
+  height = modulo(at.y - lowest_ledge, storey_height) - gallery_floor
+  pillar(vec2(repeat(at.x + bay_width / 2, bay_width), height), scene).a
 }
 
 // Sandstone is laid down in beds, so its grain runs sideways.

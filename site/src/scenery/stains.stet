@@ -9,7 +9,7 @@ import ../shapes { mottle }
 import ../watermarks { Watermarks }
 import ./masonry
 
-const silt = rgb(0.07, 0.05, 0.02)
+const silt = rgb(0.018, 0.013, 0.005)
 const salt = rgb(0.85, 0.8, 0.66)
 const damp = rgb(0.5, 0.56, 0.5)
 const moss = rgb(0.3, 0.58, 0.22)
@@ -51,7 +51,7 @@ fn flood_lines(marks: Watermarks) -> List<FloodLine> {
     age = F32(marks.crests.size - index)
     lines.push(FloodLine {
       y: meters(crest),
-      strength: if crest == highest_ledge { 1 } else { 0.25 + 0.6 * exp(-age / 8) },
+      strength: if crest == highest_ledge { 1 } else { 0.5 + 0.45 * exp(-age / 8) },
     })
   }
 
@@ -68,12 +68,13 @@ fn exposure(at: Vec2) -> F32 { smoothstep(0, -0.4, masonry.footing_distance(at))
 fn FloodLine.color_at(self, at: Vec2, scene: Scene) -> Rgba {
   below = @y - at.y + (noise(vec2(at.x * 1.5, @y * 9)) - 0.5) * 0.04
   drip = 0.03 + noise(vec2(at.x * 6, @y * 9)).powi(3) * 0.25 * @strength
-  silted = scene.cover(-below) * exp(-max(below - 0.05, 0) / drip) * smoothstep(0.7, 0.4, below)
+  silted = scene.cover(-below) * exp(-max(below - 0.09, 0) / drip) * smoothstep(0.7, 0.4, below)
   crust = scene.stroke(below + 0.025, 0.04) * mottle(vec2(at.x * 1.3, @y * 9)) * @strength * 0.6
-  color = (silt.opaque() * (silted * 0.8)).mix(salt.opaque(), crust) * scene.well_light(1).opaque()
+  color = (silt.opaque() * (silted * 0.92)).mix(salt.opaque(), crust) * scene.well_light(1).opaque()
 
   // Old lines hardly show on wet stone, so they don't cut across a finished picture.
-  color * (@strength * exposure(at) * smoothstep(1.3, 2.2, @y - scene.level))
+  dryness = smoothstep(1.45, 2.2, at.y - scene.level)
+  color * (@strength * dryness * exposure(at) * masonry.solidity(at, scene))
 }
 
 fn weathering(at: Vec2, damp_to: F32, scene: Scene) -> Rgb {

@@ -59,3 +59,11 @@ test "every line of a lifetime plainly darkens the pillars, walls and stairs" (s
     }
   }
 }
+
+test "no line or drip crosses a whole carving" (height: u8, across: i8) {
+  line = FloodLine { y: 2.4 + F32(height) / 100, strength: 1 }
+  for row in 0..29 {
+    at = vec2(F32(across) / 30, 2.4 + F32(row) * 0.05)
+    expect line.color_at(at, dry_day) == shading.transparent
+  }
+}
