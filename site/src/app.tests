@@ -408,6 +408,24 @@ test "a touch ripples the water, plants a field, calls the rain or waits for a c
   expect tab.texts(css(".whole b")) == ["Butterflies"]
 }
 
+test "a touch on deep earth does nothing, and one on the top meter or a field plants a tree" {
+  set_time_limit(20m)
+  tab = open_well("/?seed=7", is_drawn: false)
+  tab.resize(1400, 410)  // This takes the well 35 m to the right, and the buttons off the soil.
+  deep: List<(F64, F64)> = [(30.0, 20.0), (25.0, 3.0), (0.0, -1.8)]
+  for (places, room) in [(deep, 18), ([(30.0, 25.5), (30.0, 27.0)], 16)] {
+    tab.visit("/?seed=7")
+    tab.click("Pause")
+    wait(200ms)
+    before = tab.screen()
+    for (x, y) in places { touch(tab, 35.0 + x, y) }
+    for _ in 0..room { tab.press("t") }
+    expect tab.screen() == before
+    tab.press("t")
+    expect tab.is_visible("The fields have no room for another tree.")
+  }
+}
+
 test "with only a keyboard, a pebble can be dropped and the fields can be planted" {
   set_time_limit(20m)
   tab = open_well("/?seed=1&day=470")
