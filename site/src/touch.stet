@@ -7,6 +7,10 @@ import ./scenery/masonry
 pub type Target = sky | land | water | carving(Carving) | bare_stone
 
 pub fn target_at(at: Vec2, level: F32) -> Target {
+  // Nothing more than a meter below the ground is planted, and the earth above that always is.
+  claim if at.y < 25.1 { result != :land }
+  claim if 25.1 <= at.y <= horizon and masonry.footing_distance(at) > 0 { result == :land }
+
   if at.y > horizon { return :sky }
   if masonry.footing_distance(at) > 0 { return :land }
   if masonry.shaft_distance(at) > 0 { return :bare_stone }
