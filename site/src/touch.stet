@@ -4,7 +4,7 @@ import ./layout { frieze_height, ground, horizon, ledge_of }
 import ./rules/carvings { Carving }
 import ./scenery/masonry
 
-pub type Target = sky | land | water | carving(Carving) | bare_stone
+pub type Target = sky | land | deep_earth | water | carving(Carving) | bare_stone
 
 pub fn target_at(at: Vec2, level: F32) -> Target {
   // Nothing more than a meter below the ground is planted, and the earth above that always is.
@@ -12,7 +12,10 @@ pub fn target_at(at: Vec2, level: F32) -> Target {
   claim if 25.1 <= at.y <= horizon and masonry.footing_distance(at) > 0 { result == :land }
 
   if at.y > horizon { return :sky }
-  if masonry.footing_distance(at) > 0 { return :land }
+  if masonry.footing_distance(at) > 0 {
+    return if at.y < ground - 1 { :deep_earth } else { :land }
+  }
+
   if masonry.shaft_distance(at) > 0 { return :bare_stone }
   if at.y < level { return :water }
   touched = Carving.all.first_where(carving => 0 <= at.y - ledge_of(carving) <= frieze_height)
@@ -20,6 +23,7 @@ pub fn target_at(at: Vec2, level: F32) -> Target {
 }
 
 expect target_at(vec2(0, 35), 10) == :sky
-expect target_at(each(vec2(0, 28), vec2(30, 20)), 10) == :land
+expect target_at(each(vec2(0, 28), vec2(30, 25.5)), 10) == :land
+expect target_at(each(vec2(30, 20), vec2(25, 3), vec2(0, -1.8)), 10) == :deep_earth
 expect target_at(vec2(0, 14), 10) == :carving(:lotuses) and target_at(vec2(0, 14), 15) == :water
 expect target_at(each(vec2(0, 16), vec2(15, 14)), 10) == :bare_stone

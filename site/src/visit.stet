@@ -45,7 +45,7 @@ pub fn tap(x: F64, y: F64) {
     :land => plant_tree(at)
     :water => @world.drop_pebble(at)
     :carving(carving) => wait_for(carving)
-    :bare_stone => {}
+    :bare_stone | :deep_earth => {}
   }
 }
 
