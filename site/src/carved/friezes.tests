@@ -23,3 +23,32 @@ test "every carved point has water to be reflected in, clear of the stairs" (car
     }
   }
 }
+
+// How far left and right a motif's stone reaches, in meters from the middle of the well.
+fn span_of(carving: Carving, place: Quad) -> (F32, F32) {
+  var left: F32 = 99, right: F32 = -99
+  for column in -200..=200 {
+    across = F32(column) / 200
+    for row in 0..=50 {
+      at = vec2(across * motifs.width(carving) / 2, F32(row) / 50)
+      if motifs.carve(carving, at).cover == 0 { continue }
+      x = place.center.x + place.across.x * across
+      (left, right) = (min(left, x), max(right, x))
+    }
+  }
+
+  (left, right)
+}
+
+// The width of the bare wall between each motif of a row and the next.
+fn gaps_in(carving: Carving) -> List<F32> {
+  spans = places(carving).map(place => span_of(carving, place))
+  List.filled_by(spans.size - 1, index => spans[index + 1].0 - spans[index].1)
+}
+
+// Their beaks and legs are so thin that the eye joins them across any less.
+test "the ten cranes have half a meter of bare wall between them" {
+  gaps = gaps_in(:cranes)
+  expect gaps.size == 9
+  for gap in gaps { expect gap > 0.5 }
+}
