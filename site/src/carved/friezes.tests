@@ -52,3 +52,8 @@ test "the ten cranes have half a meter of bare wall between them" {
   expect gaps.size == 9
   for gap in gaps { expect gap > 0.5 }
 }
+
+// That's two pixels of the whole picture on a phone. The lotuses are a garland, joined by leaves.
+test "every creature on the wall is at least 20 cm from the next" {
+  for gap in gaps_in(each(Carving.all.filter(carving => carving != :lotuses))) { expect gap > 0.2 }
+}
