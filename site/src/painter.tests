@@ -94,6 +94,18 @@ test "at first sight, with the camera leaning in, each upper carving is mirrored
     discover(tab, carving)
     expect mirror_likeness(tab, carving, leaning) > true_likeness
   }
+
+  // The cranes are 4.13 m apart, with nearly half a meter of bare wall before each beak. A beak is
+  // far redder than the wall, or than the rain that falls in front of it.
+  for bird in -4..=4 {
+    middle = 350.0 + F64(bird) * 4.1325 * 18.0
+    head = tab.color_at(css("canvas"), middle + (if bird < 0 { -15.0 } else { 15.0 }), 204.5)
+    expect head.r > head.b + 50
+    for right in -4..4 {
+      seen = tab.color_at(css("canvas"), middle + F64(right) + 0.5, 204.5)
+      expect seen.r < seen.b + 50
+    }
+  }
 }
 
 test "the reflection holds when the viewer zooms in and drags it to a corner" {

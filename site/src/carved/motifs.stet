@@ -177,7 +177,7 @@ fn dragonfly(at: Vec2) -> Relief {
 // This is the sarus crane, which has a red head, seen from above as it flies.
 fn crane(at: Vec2) -> Relief {
   var stone = Relief {}
-  stone.lay(limb(at, vec2(-0.5, 0.03), vec2(-1.33, 0.08), 0.028, 0.022), rose)
+  stone.lay(limb(at, vec2(-0.5, 0.03), vec2(-1.19, 0.08), 0.028, 0.022), rose)
   for feather in 0..10 {
     share = F32(feather) / 9
     root = vec2(0.02 + sin(share * 2) * 0.14, share * 0.48)
@@ -190,11 +190,14 @@ fn crane(at: Vec2) -> Relief {
   }
 
   stone.lay(limb(at, vec2(0, 0.05), vec2(0.13, 0.5), 0.22, 0.12), ivory)
-  stone.lay(limb(at, vec2(1, 0), vec2(1.38, 0), 0.05, 0.005), gold)
+  stone.lay(limb(at, vec2(0.87, 0), vec2(1.21, 0), 0.05, 0.005), gold)
   stone.lay(
-    min(petal(at, vec2(-0.85, 0), vec2(0.5, 0), 0.17), limb(at, origin, vec2(0.9, 0), 0.09, 0.045)),
+    min(
+      petal(at, vec2(-0.78, 0), vec2(0.46, 0), 0.17),
+      limb(at, origin, vec2(0.77, 0), 0.09, 0.045),
+    ),
     ivory,
   )
-  stone.lay(oval(at, vec2(0.97, 0), vec2(0.14, 0.085)), vermilion)
+  stone.lay(oval(at, vec2(0.84, 0), vec2(0.14, 0.085)), vermilion)
   stone
 }
