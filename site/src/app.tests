@@ -1,9 +1,10 @@
-import test_tabs { becomes_true, css, open_tab, wait }
+import test_tabs { BrowserTab, TestColor, becomes_true, css, open_tab, wait }
 import ./life/creatures
 import ./looking {
   almanac, bright_lines, brightness, carving_names, color, difference, drag, expect_whole_for,
   is_leaf, is_sandstone, is_vivid, open_well, row, skip, touch,
 }
+import ./rules/carvings { Carving }
 import ./world { World }
 
 with test_tabs
@@ -374,6 +375,66 @@ test "living fish swim where they should, once the carved ones have been whole" 
   deepest = fish.min_by(one => one.quad.center.y) else panic("there are no fish")
   seen = color(tab, F64(deepest.quad.center.x), F64(deepest.quad.center.y))
   expect seen.r > 180 and seen.b < 100
+}
+
+// How many of a carving's likenesses have a pixel of their own color, just where they should be.
+fn likenesses_seen(tab: BrowserTab, twin: World, carving: Carving) -> Int {
+  creatures.of(carving, F32(twin.awake[Int(carving)]), twin.scene(410)).count(creature => {
+    at = creature.quad.center
+    [-0.2, -0.1, 0.0, 0.1, 0.2].any(up => {
+      row(tab, F64(at.x) - 0.2, F64(at.y) + up, 5).any(seen => is_color_of(carving, seen))
+    })
+  })
+}
+
+// Each is a color that isn't in the water, wall, fields or sky behind that creature.
+fn is_color_of(carving: Carving, seen: TestColor) -> Bool {
+  match carving {
+    :stars => seen.r > 200 and seen.g > 170
+    :turtles => seen.g > 160 and seen.g > seen.b + 60 and seen.g > seen.r
+    :fish => seen.r > 180 and seen.b < 100
+    :lotuses => seen.r > seen.g + 40 and seen.b > seen.g
+    :butterflies => seen.b > seen.r + 10
+    :dragonflies => seen.b > 120 and seen.b > seen.r - 20
+    :cranes => seen.r > 220 and seen.r > seen.b + 20
+  }
+}
+
+test "every carving's likenesses live on in the picture, and the moon and stars shine at Diwali" {
+  set_time_limit(20m)
+  tab = open_well("/?seed=7&day=18130")
+  var twin = World(7, 18_130)
+  twin.step(0.2)
+
+  // There's no moon by day, and three of the five dragonflies are lost against pale stone.
+  expect Carving.all.map(carving => likenesses_seen(tab, twin, carving)) == [0, 3, 9, 4, 10, 2, 7]
+
+  tab.visit("/?seed=7&day=14730")
+  wait(300ms)
+  expect likenesses_seen(tab, World(7, 14_730), :stars) == 1
+  expect brightness(color(tab, 7.6, 35.6)) > 220 and is_color_of(:stars, color(tab, 6.5, 35.6))
+}
+
+// How many of 400 pixels on the stone of the lower stairs are green.
+fn moss_on_stairs(tab: BrowserTab) -> Int {
+  var mossy = 0
+  for step in 0..25 {
+    y = 1.0 + F64(step) * 0.35
+    edge = 3.6 + y * 0.75
+    stone = row(tab, edge + 0.5, y, 8) + row(tab, -edge - 1.2, y, 8)
+    mossy += stone.count(is_leaf)
+  }
+
+  mossy
+}
+
+test "the lower stairs have next to no moss when they're new, and plenty after fifty years" {
+  set_time_limit(20m)
+  tab = open_well("/?seed=7&day=150")
+  expect moss_on_stairs(tab) <= 2
+  tab.visit("/?seed=7&day=18130")
+  wait(300ms)
+  expect moss_on_stairs(tab) >= 40
 }
 
 test "at Diwali the sky is dark, and the lamps shine in the galleries and in the water" {
