@@ -64,11 +64,12 @@ fn across_the_well(bottom: F32, top: F32) -> Quad {
 
 fn exposure(at: Vec2) -> F32 { smoothstep(0, -0.4, masonry.footing_distance(at)) }
 
-// A line is a pale crust of salt, with silt that runs down from it in drips.
+// A line is a pale crust of salt, above a band of silt that runs down in drips.
 fn FloodLine.color_at(self, at: Vec2, scene: Scene) -> Rgba {
   below = @y - at.y + (noise(vec2(at.x * 1.5, @y * 9)) - 0.5) * 0.04
   drip = 0.03 + noise(vec2(at.x * 6, @y * 9)).powi(3) * 0.25 * @strength
-  silted = scene.cover(-below) * exp(-max(below - 0.09, 0) / drip) * smoothstep(0.7, 0.4, below)
+  band = @strength * 0.19
+  silted = scene.cover(-below) * exp(-max(below - band, 0) / drip) * smoothstep(0.7, 0.4, below)
   crust = scene.stroke(below + 0.025, 0.04) * mottle(vec2(at.x * 1.3, @y * 9)) * @strength * 0.6
   color = (silt.opaque() * (silted * 0.92)).mix(salt.opaque(), crust) * scene.well_light(1).opaque()
 
