@@ -21,6 +21,10 @@ pub const bay_width: F32 = 1.8
 
 pub fn meters(millimeters: Int) -> F32 { F32(millimeters) / 1000 }
 
+pub fn millimeters(length: F32) -> Int {
+  (length * 1000).round().to_int() else panic("a length isn't finite")
+}
+
 pub fn ledge_of(carving: Carving) -> F32 { meters(carving.ledge()) }
 
 // Stairs come down from both sides. This is how far their slope is from the middle.

@@ -62,7 +62,7 @@ fn Painter.render_mirror(
 fn Painter.draw_dry_things(self, edit pass: RenderPass, world: World, scene: Scene) {
   backdrop.draw_land(edit pass, scene)
   festivals.draw_kites(edit pass, scene)
-  Grove(world.trees, scene).draw(edit pass, scene)
+  Grove(world.trees(), scene).draw(edit pass, scene)
   pavilions.draw(edit pass, scene)
   backdrop.draw_stonework(edit pass, scene)
   for frieze in @friezes { frieze.draw(edit pass, scene) }

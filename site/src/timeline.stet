@@ -2,8 +2,8 @@
 // rests for a moment once it's whole.
 import shading { mix }
 import ./layout { ledge_of, meters }
-import ./rules/calendar { Day }
 import ./rules/carvings { Carving }
+import ./rules/history { History }
 import ./rules/well { Well }
 import ./watermarks { Watermarks }
 
@@ -17,11 +17,11 @@ pub table Pace | label: Str | days_per_second: F32 {
 const seeking_days_per_second: F32 = 420
 const short_rest: F32 = 2.5
 const long_rest: F32 = 7
-const shower_days = 12
 
 // `fraction` is how much of the well's day has passed, and `speed` is in days a second. `rest` is
 // in seconds. `honored` is the carving that time is resting at, if it's a new or awaited one.
 pub type Timeline {
+  pub readonly history: History,
   pub readonly well: Well,
   pub readonly marks: Watermarks = Watermarks(),
   pub readonly fraction: F32 = 0,
@@ -30,14 +30,13 @@ pub type Timeline {
   pub readonly honored: Carving? = none,
   pub readonly speed: F32 = 0,
   rest: F32 = 0,
-  shower_end: Day = 0,
 }
   // While time rests at a carving, that carving is whole and the days stand still.
   claim if @honored is some(carving) { @whole() == carving and @rest > 0 and @speed == 0 }
 
 // The days before `day` pass at once.
 pub fn Timeline.new(seed: u32, day: Int) -> Timeline {
-  var timeline = Timeline { well: Well(seed) }
+  var timeline = Timeline { history: History(seed), well: Well(seed) }
   while timeline.well.day < day { timeline.pass_day() }
   timeline
 }
@@ -76,15 +75,18 @@ pub fn Timeline.call_shower(edit self) -> Bool {
   claim result == not @well.climate.is_drought(@well.day)
 
   // It neither cuts a rest short nor ends a wait.
-  claim identical(self, Timeline { ..old self, shower_end: @shower_end, pace: @pace })
+  claim identical(self, Timeline { ..old self, history: @history, pace: @pace })
 
   if @well.climate.is_drought(@well.day) { return false }
-  @shower_end = @well.day + shower_days
+  @history.call_shower()
   if @pace == :paused { @pace = :flowing }
   true
 }
 
-// ## The present moment
+// The place is in millimeters. Returns false if there's no room.
+pub fn Timeline.plant(edit self, x: Int, y: Int) -> Bool { @history.plant(x, y) }
+
+// ## The moment that's shown
 
 // The height of the water in meters, between today's level and tomorrow's.
 pub fn Timeline.level(self) -> F32 {
@@ -126,7 +128,7 @@ pub fn Timeline.is_momentous(self) -> Bool {
   })
 }
 
-fn Timeline.has_shower(self) -> Bool { @well.day < @shower_end }
+fn Timeline.has_shower(self) -> Bool { @history.has_shower(@well.day) }
 
 // ## Passing time
 
@@ -224,6 +226,7 @@ fn Timeline.pass_day(edit self) {
 
   @well.pass_day(@has_shower())
   @marks.note(@well)
+  @history.reach(@well.day)
   @fraction = 0
 }
 

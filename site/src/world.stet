@@ -2,6 +2,7 @@
 import shading { Vec2, vec2 }
 import extra/gestures { Motion }
 import ./camera { Camera }
+import ./layout { millimeters }
 import ./life/creatures { waking_seconds }
 import ./life/neighbours { Neighbour }
 import ./life/trees { Tree }
@@ -18,7 +19,6 @@ pub type World {
   pub timeline: Timeline,
   pub camera: Camera = Camera(),
   pub readonly follows_water: Bool = false,
-  pub readonly trees: List<Tree> = trees.village_trees(),
   pub readonly neighbours: List<Neighbour>,
   pub readonly awake: List<F64>,
   pub readonly ripples: Ripples = Ripples(),
@@ -54,7 +54,13 @@ pub fn World.drop_pebble(edit self, at: Vec2) {
 }
 
 // Returns false if there's no room.
-pub fn World.plant_tree(edit self, at: Vec2) -> Bool { trees.plant(edit @trees, at, @years()) }
+pub fn World.plant_tree(edit self, at: Vec2) -> Bool {
+  @timeline.plant(millimeters(at.x), millimeters(at.y))
+}
+
+pub fn World.trees(self) -> List<Tree> {
+  trees.standing(@timeline.history.plantings, @timeline.well.day)
+}
 
 // While time is held, life goes on around the well, as it does in a pause.
 pub fn World.step(edit self, seconds: F32, may_lean: Bool = true, holds_time: Bool = false) {

@@ -5,7 +5,9 @@ import shading {
   Quad, Rgb, Rgba, Vec2, direction, exp, floor, fract, saturate, sin, smoothstep, srgb, transparent,
   vec2,
 }
-import ../layout { ground, horizon }
+import ../layout { ground, horizon, meters }
+import ../rules/calendar { Day, days_per_year }
+import ../rules/history { Planting }
 import ../scene { Scene }
 import ../shapes { hash, limb, petal }
 
@@ -30,9 +32,8 @@ const root_wood = srgb(0xb8946a)
 
 // Bough 1 is the trunk, and each bough n forks into 2n and 2n + 1.
 const bough_count = 64
-const most_trees = 24
 
-pub fn village_trees() -> List<Tree> {
+fn village_trees() -> List<Tree> {
   [
     Tree { species: :neem, foot: vec2(-20, ground + 1.8), planted: 9 },
     Tree { species: :gulmohar, foot: vec2(20.5, ground + 1), planted: -9 },
@@ -43,16 +44,23 @@ pub fn village_trees() -> List<Tree> {
   ]
 }
 
-// Returns false if the fields are full. The list is kept in order from far to near.
-pub fn plant(edit trees: List<Tree>, at: Vec2, year: F32) -> Bool {
-  if trees.size >= most_trees { return false }
+// The village's trees and those that the viewer had planted by this day, from far to near.
+pub fn standing(plantings: [Planting], day: Day) -> List<Tree> {
+  var trees = village_trees()
+  for planting in plantings {
+    if planting.day > day { break }
 
-  // A tree only stands on the cut edge of the soil if its roots will miss the well.
-  nearest = if at.x.abs() > layout.half_width(ground) + 2 { ground } else { ground + 0.3 }
-  species = Species.all[trees.size % Species.all.size]
-  trees.push(Tree { species, foot: vec2(at.x, max(at.y, nearest)), planted: year })
-  trees.sort_by(tree => -tree.foot.y)
-  true
+    // A tree only stands on the cut edge of the soil if its roots will miss the well.
+    (x, y) = (meters(planting.x), meters(planting.y))
+    nearest = if x.abs() > layout.half_width(ground) + 2 { ground } else { ground + 0.3 }
+    trees.push(Tree {
+      species: Species.all[trees.size % Species.all.size],
+      foot: vec2(x, max(y, nearest)),
+      planted: F32(planting.day) / days_per_year,
+    })
+  }
+
+  trees.sorted_by(tree => -tree.foot.y)
 }
 
 pub fn Grove.new(trees: [Tree], scene: Scene) -> Grove {

@@ -1,0 +1,39 @@
+// All that it takes to live a well's days again: its seed, and what the viewer did on which day.
+// Things can only be done on the present day, so a day once lived never changes.
+import ./calendar { Day }
+import ./well { first_day }
+
+const shower_days = 12
+pub const most_plantings = 18
+
+// The place that was touched, in millimeters right of the well's middle and above its floor.
+pub data Planting { day: Day, x: Int, y: Int }
+
+// `present` is the latest day reached, and `showers` has the days on which the rain was called.
+// Both lists have the latest last.
+pub type History {
+  pub readonly seed: u32,
+  pub readonly present: Day = first_day,
+  pub readonly showers: List<Day> = [],
+  pub readonly plantings: List<Planting> = [],
+}
+
+pub fn History.new(seed: u32) -> History { History { seed } }
+
+pub fn History.reach(edit self, day: Day) { @present = max(@present, day) }
+
+pub fn History.call_shower(edit self) {
+  if @showers.last() != @present { @showers.push(@present) }
+}
+
+// Returns false if the fields are full.
+pub fn History.plant(edit self, x: Int, y: Int) -> Bool {
+  if @plantings.size >= most_plantings { return false }
+  @plantings.push(Planting { day: @present, x, y })
+  true
+}
+
+pub fn History.has_shower(self, day: Day) -> Bool {
+  called = @showers.partition_point(call => call <= day)
+  called > 0 and day - @showers[called - 1] < shower_days
+}

@@ -1,0 +1,19 @@
+test "a shower falls for twelve days from each call, and two that overlap run together" {
+  var history = History(7)
+  for day in [400, 400, 405, 500] {
+    history.reach(day)
+    history.call_shower()
+  }
+
+  expect history.showers == [400, 405, 500]
+  for day in 0..600 {
+    expect history.has_shower(day) == (400 <= day <= 416 or 500 <= day <= 511)
+  }
+}
+
+test "the present is the latest day reached" {
+  var history = History(7)
+  history.reach(900)
+  history.reach(400)
+  expect history.present == 900
+}
