@@ -3,6 +3,7 @@
 import shading { mix }
 import ./layout { ledge_of, meters }
 import ./rules/carvings { Carving }
+import ./rules/chronicle { Chronicle }
 import ./rules/history { History }
 import ./rules/well { Well }
 import ./watermarks { Watermarks }
@@ -22,6 +23,7 @@ const long_rest: F32 = 7
 // in seconds. `honored` is the carving that time is resting at, if it's a new or awaited one.
 pub type Timeline {
   pub readonly history: History,
+  pub readonly chronicle: Chronicle,
   pub readonly well: Well,
   pub readonly marks: Watermarks = Watermarks(),
   pub readonly fraction: F32 = 0,
@@ -36,7 +38,8 @@ pub type Timeline {
 
 // The days before `day` pass at once.
 pub fn Timeline.new(seed: u32, day: Int) -> Timeline {
-  var timeline = Timeline { history: History(seed), well: Well(seed) }
+  start = Well(seed)
+  var timeline = Timeline { history: History(seed), chronicle: Chronicle(start), well: start }
   while timeline.well.day < day { timeline.pass_day() }
   timeline
 }
@@ -227,6 +230,7 @@ fn Timeline.pass_day(edit self) {
   @well.pass_day(@has_shower())
   @marks.note(@well)
   @history.reach(@well.day)
+  @chronicle.note(@well)
   @fraction = 0
 }
 

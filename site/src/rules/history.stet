@@ -1,6 +1,6 @@
 // All that it takes to live a well's days again: its seed, and what the viewer did on which day.
 // Things can only be done on the present day, so a day once lived never changes.
-import ./calendar { Day }
+import ./calendar { Day, year_of }
 import ./well { first_day }
 
 const shower_days = 12
@@ -36,4 +36,12 @@ pub fn History.plant(edit self, x: Int, y: Int) -> Bool {
 pub fn History.has_shower(self, day: Day) -> Bool {
   called = @showers.partition_point(call => call <= day)
   called > 0 and day - @showers[called - 1] < shower_days
+}
+
+pub fn History.has_called_rain_in(self, year: Int) -> Bool {
+  @showers.any(day => year_of(day) == year)
+}
+
+pub fn History.trees_planted_in(self, year: Int) -> Int {
+  @plantings.count(planting => year_of(planting.day) == year)
 }
