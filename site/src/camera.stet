@@ -62,6 +62,9 @@ fn Camera.move_chosen(edit self, motion: Motion) {
 // Undoes the viewer's panning and zooming, so that the camera may lean again.
 pub fn Camera.hand_back(edit self) { (@chosen, @is_overruled) = (Zoom(), false) }
 
+// Taking the camera from one carving doesn't keep it from leaning in on the next.
+pub fn Camera.allow_leaning(edit self) { @is_overruled = false }
+
 // It leans only from the whole picture, so a viewer who has zoomed in is left where they are.
 pub fn Camera.step(edit self, seconds: F32, waterline: F32, wants_to_lean: Bool) {
   @is_overruled = @is_overruled and wants_to_lean

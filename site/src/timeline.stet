@@ -2,6 +2,7 @@
 // rests for a moment once it's whole.
 import shading { mix }
 import ./layout { ledge_of, meters }
+import ./rules/calendar { Day }
 import ./rules/carvings { Carving }
 import ./rules/chronicle { Chronicle }
 import ./rules/history { History }
@@ -19,6 +20,7 @@ const seeking_days_per_second: F32 = 420
 const short_rest: F32 = 2.5
 const long_rest: F32 = 7
 
+// `well` and `marks` are of the day that's shown, and `history` and `chronicle` run to the present.
 // `fraction` is how much of the well's day has passed, and `speed` is in days a second. `rest` is
 // in seconds. `honored` is the carving that time is resting at, if it's a new or awaited one.
 pub type Timeline {
@@ -72,24 +74,36 @@ pub fn Timeline.wait_for(edit self, carving: Carving) {
   if @whole() == carving { @rest_at(carving, true) } else { @end_rest() }
 }
 
-// Returns false in the drought, when no cloud answers. Rain needs days to fall in, so this ends a
-// pause.
+// Shows the start of a day that has been reached, by living the days before it again.
+pub fn Timeline.go_to(edit self, day: Day) {
+  require well.first_day <= day <= @history.present
+
+  (@pace, @awaited, @speed, @fraction) = (:paused, none, 0, 0)
+  @end_rest()
+  if day < @well.day { (@well, @marks) = (Well(@history.seed), Watermarks()) }
+  while @well.day < day { @pass_day() }
+}
+
+// Returns false in the past, and in the drought, when no cloud answers. Rain needs days to fall in,
+// so this ends a pause.
 pub fn Timeline.call_shower(edit self) -> Bool {
-  claim result == not @well.climate.is_drought(@well.day)
+  claim result == not (@is_past() or @well.climate.is_drought(@well.day))
 
   // It neither cuts a rest short nor ends a wait.
   claim identical(self, Timeline { ..old self, history: @history, pace: @pace })
 
-  if @well.climate.is_drought(@well.day) { return false }
+  if @is_past() or @well.climate.is_drought(@well.day) { return false }
   @history.call_shower()
   if @pace == :paused { @pace = :flowing }
   true
 }
 
-// The place is in millimeters. Returns false if there's no room.
-pub fn Timeline.plant(edit self, x: Int, y: Int) -> Bool { @history.plant(x, y) }
+// The place is in millimeters. Returns false in the past, or if there's no room.
+pub fn Timeline.plant(edit self, x: Int, y: Int) -> Bool { not @is_past() and @history.plant(x, y) }
 
 // ## The moment that's shown
+
+pub fn Timeline.is_past(self) -> Bool { @well.day < @history.present }
 
 // The height of the water in meters, between today's level and tomorrow's.
 pub fn Timeline.level(self) -> F32 {

@@ -1,3 +1,6 @@
+import ./rules/chronicle { Monsoon }
+import ./rules/climate { Climate }
+
 fn run_for(edit timeline: Timeline, seconds: Int) {
   for _ in 0..seconds * 10 { timeline.advance(0.1) }
 }
@@ -181,4 +184,138 @@ test "whatever the viewer does, each new carving stays for seven seconds, or unt
   for index, steps in visit.steps_whole {
     expect steps >= if visit.has_moved_on[index] { 1 } else { 70 }
   }
+}
+
+// ## Going back
+
+// Stops on the first frame that shows this day, which mustn't be skipped.
+fn run_to(edit timeline: Timeline, day: Day) {
+  while timeline.well.day < day { timeline.advance(0.002) }
+  expect timeline.well.day == day
+}
+
+test "a shower falls again on its own days, and time runs on through the present" {
+  var timeline = Timeline(7, 400)
+  expect timeline.call_shower()
+  timeline.wait_for(:butterflies)
+  run_for(edit timeline, 120)
+  years = copy timeline.chronicle.years
+  expect timeline.well.day == 1725 and timeline.whole() == :butterflies
+  expect years[2].lowest == 6044 and years[2].whole_on[Int(Carving.turtles)] is none
+
+  timeline.go_to(360)
+  expect timeline.is_past() and not timeline.call_shower() and timeline.pace == :paused
+  timeline.set_pace(:flowing)
+  for day in 360..500 {
+    run_to(edit timeline, day)
+    expect (timeline.rain() > 0) == (400 <= day <= 411)
+  }
+
+  run_to(edit timeline, 720)
+  expect meters(timeline.well.level).to_fixed(1) == "11.3"
+  timeline.set_pace(:hurrying)
+  run_to(edit timeline, 1725)
+  expect timeline.well.level == 16_800 and timeline.chronicle.years == years
+
+  run_for(edit timeline, 10)
+  expect timeline.well.day > 1725 and not timeline.is_past() and timeline.call_shower()
+}
+
+test "going to a day ends a wait or a rest, and stays there" {
+  var timeline = Timeline(7, 222)
+  timeline.wait_for(:cranes)
+  while timeline.honored is none { timeline.advance(0.1) }
+  day = each(150, 227)
+  timeline.go_to(day)
+  expect timeline.awaited is none and timeline.honored is none and timeline.pace == :paused
+
+  run_for(edit timeline, 10)
+  expect timeline.well.day == day and timeline.fraction == 0 and timeline.is_past() == (day == 150)
+}
+
+// The slow model writes down every day once, as it's first reached, and never works one out again.
+data LivedDay { level: Int, is_showery: Bool, has_call: Bool = false, trees: Int = 0 }
+data Diary { latest: Well, days: Map<Int, LivedDay> }
+
+fn Diary.reach(edit self, day: Int) {
+  while @latest.day < day {
+    @latest.pass_day(@days[@latest.day].is_showery)
+    is_showery = List
+      .filled_by(11, ago => @latest.day - 1 - ago)
+      .any(other => @days.get(other)?.has_call == true)
+    @days[@latest.day] = LivedDay { level: @latest.level, is_showery }
+  }
+}
+
+fn Diary.monsoon_of(self, year: Int) -> Monsoon {
+  weather = Climate(@latest.climate.seed)
+  if year % 60 == weather.drought_year and @latest.day > year * 360 + 165 { return :failed }
+  if year % 60 == weather.flood_year and @latest.day >= year * 360 + 185 { return :great_flood }
+  :ordinary
+}
+
+fn expect_same_years(timeline: Timeline, diary: Diary) {
+  expect timeline.chronicle.years.size == diary.latest.day / 360 + 1
+  for number, year in timeline.chronicle.years {
+    first = max(number * 360, 150)
+    days = List.filled_by(
+      min(number * 360 + 359, diary.latest.day) - first + 1,
+      n => diary.days[first + n],
+    )
+    levels = days.map(lived => lived.level)
+    expect year.first_day == first and year.lowest == levels.min() and year.highest == levels.max()
+    expect year.monsoon == diary.monsoon_of(number)
+    expect timeline.history.has_called_rain_in(number) == days.any(lived => lived.has_call)
+    expect timeline.history.trees_planted_in(number) == days.sum(lived => lived.trees)
+    for storey, whole_on in year.whole_on {
+      expect whole_on == levels.find(2400 + 3600 * storey).map(n => first + n)
+    }
+  }
+}
+
+type Errand = whim(Whim) | plant | go_back(u16) | return_to_present
+type Errands = List<(Errand, u8)> where it.size <= 12
+
+test "however the viewer goes back and runs on, each day and year is as a diary has it" (
+  seed: u32,
+  opened: u16,
+  errands: Errands,
+) {
+  set_time_limit(2m)
+  var timeline = Timeline(seed, opened % 17_000)
+  var diary = Diary { latest: Well(seed), days: Map() }
+  diary.days[150] = LivedDay { level: 8700, is_showery: false }
+  diary.reach(timeline.well.day)
+  for (errand, steps) in errands {
+    present = diary.latest.day
+    is_present = timeline.well.day == present
+    match errand {
+      :whim(:set_pace(pace)) => timeline.set_pace(pace)
+      :whim(:wait_for(carving)) => timeline.wait_for(carving)
+      :whim(:call_shower) => {
+        is_answered = is_present and not diary.latest.climate.is_drought(present)
+        expect timeline.call_shower() == is_answered
+        if is_answered {
+          diary.days[present] = LivedDay { ..diary.days[present], is_showery: true, has_call: true }
+        }
+      }
+      :plant => {
+        expect timeline.plant(0, 27_000) == is_present
+        if is_present { diary.days[present].trees += 1 }
+      }
+      :go_back(days) => timeline.go_to(max(present - days % 1000, 150))
+      :return_to_present => timeline.go_to(present)
+    }
+
+    for _ in 0..steps {
+      timeline.advance(0.1)
+      day = timeline.well.day
+      diary.reach(day)
+      expect timeline.well.level == diary.days[day].level
+      expect timeline.rain() == diary.latest.climate.rain_on(day, diary.days[day].is_showery)
+      expect timeline.is_past() == (day < diary.latest.day)
+    }
+  }
+
+  expect_same_years(timeline, diary)
 }

@@ -6,7 +6,7 @@ import ./layout { millimeters }
 import ./life/creatures { waking_seconds }
 import ./life/neighbours { Neighbour }
 import ./life/trees { Tree }
-import ./rules/calendar { days_per_year }
+import ./rules/calendar { Day, days_per_year }
 import ./rules/carvings { Carving }
 import ./scene { Scene }
 import ./scenery/ripples { Ripples, Splash }
@@ -28,14 +28,30 @@ pub type World {
 
 pub fn World.new(seed: u32, day: Int) -> World {
   start = Timeline(seed, day)
-  awake =
-    Carving.all.map(carving => if start.has_shown(carving) { F64(waking_seconds) } else { 0.0 })
   World {
-    awake,
+    awake: already_awake(start),
     neighbours: neighbours.gather(start.level()),
     weather: seasons.weather_of(start),
     timeline: start,
   }
+}
+
+// What came alive before the moment that's shown has long since settled in.
+fn already_awake(shown: Timeline) -> List<F64> {
+  Carving.all.map(carving => {
+    was_whole = shown.well.first_whole_on(carving) is some(day) and day < shown.well.day
+    if was_whole or shown.has_shown(carving) { F64(waking_seconds) } else { 0.0 }
+  })
+}
+
+// Arrives paused. If it's for a carving that was whole on that day, it's as if that was awaited.
+pub fn World.go_to(edit self, day: Day, carving: Carving? = none) {
+  @timeline.go_to(day)
+  if carving is some(whole) { @timeline.wait_for(whole) }
+  @awake = already_awake(@timeline)
+  @neighbours = neighbours.gather(@timeline.level())
+  @weather = seasons.weather_of(@timeline)
+  @camera.allow_leaning()
 }
 
 pub fn World.toggle_following(edit self) {
@@ -53,7 +69,7 @@ pub fn World.drop_pebble(edit self, at: Vec2) {
   @ripples.add(Splash { at: vec2(at.x, @timeline.level() - at.y), time: F32(@time), strength: 1.6 })
 }
 
-// Returns false if there's no room.
+// Returns false in the past, or if there's no room.
 pub fn World.plant_tree(edit self, at: Vec2) -> Bool {
   @timeline.plant(millimeters(at.x), millimeters(at.y))
 }

@@ -44,3 +44,69 @@ test "as the years fly from the drought to the flood, no frame has anyone under 
     }
   }
 }
+
+fn World.living(self) -> List<Carving> { Carving.all.filter(carving => @awake[Int(carving)] > 0) }
+
+test "in year 3 again, there are two flood lines, fish and lotuses, and no turtles yet" {
+  var world = World(7, 12_700)
+  world.go_to(720)
+  world.step(0.1)
+  expect world.timeline.level().to_fixed(1) == "10.3" and world.timeline.marks.crests.size == 2
+  expect world.living() == [:fish, :lotuses] and world.timeline.chronicle.years.size == 36
+}
+
+test "a day that's gone to is the same as one that's opened" (seed: u32, first: u16, second: u16) {
+  set_time_limit(2m)
+  var world = World(seed, 30_000)
+  for day in [150 + first % 29_851, 150 + second % 29_851] {
+    world.go_to(day)
+    opened = World(seed, day)
+    expect world.timeline.well == opened.timeline.well
+      and world.timeline.marks == opened.timeline.marks
+    expect world.scene(410) == opened.scene(410) and world.trees() == opened.trees()
+    expect world.awake == opened.awake and world.neighbours == opened.neighbours
+  }
+}
+
+test "a carving that's gone to has its rest, and is alive only if it had been whole before" {
+  (day, carving, was_alive) = each((12_130, Carving.cranes, false), (206_532, Carving.cranes, true))
+  var world = World(7, 216_000)
+  world.go_to(day, carving: carving)
+  for _ in 0..69 { world.step(0.1) }
+  expect world.timeline.honored == carving and world.living().has(carving) == was_alive
+  expect world.camera.current().scale == 1.8
+
+  for _ in 0..30 { world.step(0.1) }
+  expect world.timeline.well.day == day and world.timeline.whole() == carving
+  expect world.timeline.pace == :paused and world.living().has(carving)
+}
+
+test "the camera leans in on a carving that's gone to, though it was taken from the last one" {
+  var world = World(7, 12_700)
+  world.go_to(12_130, carving: :cranes)
+  world.move_camera(Motion { x: 0.0, y: 0.0 })
+  world.go_to(227, carving: :fish)
+  for _ in 0..30 { world.step(0.1) }
+  expect world.camera.current().scale == 1.8
+}
+
+test "two trees appear on the day that they were planted, and none can be added before the present" {
+  var world = World(7, 1000)
+  world.step(0.1)
+  expect world.plant_tree(vec2(8, 27)) and world.plant_tree(vec2(-12.5, 28))
+  planted = world.trees()
+  while world.timeline.well.day < 1500 { world.step(0.1) }
+
+  world.go_to(720)
+  expect not world.plant_tree(vec2(0, 27))
+  world.timeline.set_pace(:flowing)
+  while world.timeline.well.day < 1000 {
+    expect world.trees().size == 6
+    world.step(0.1)
+  }
+
+  expect world.trees() == planted and planted.size == 8
+  world.go_to(1500)
+  for _ in 0..16 { expect world.plant_tree(vec2(0, 27)) }
+  expect not world.plant_tree(vec2(0, 27))
+}
