@@ -44,7 +44,7 @@ task play {
     now = await Window.next_frame()
 
     // A hidden tab gets no frames, so the gap is limited.
-    visit.step(F32(min(now - last_frame, 100.0) / 1000.0), holds_time: controls.shows_help)
+    visit.step(F32(min(now - last_frame, 100.0) / 1000.0), holds_time: controls.holds_time)
     last_frame = now
     graphics.resize_to_display(canvas, most_pixels: 3_000_000)
     artist.draw(visit.world, canvas)

@@ -2,13 +2,21 @@
 import icons { Icon }
 import widgets/dialog
 import widgets/shortcuts { Command }
+import ./chart
 import ./rules/calendar { year_of }
 import ./rules/carvings { Carving }
 import ./seasons
 import ./timeline { Pace }
 import ./visit
 
-type Action = set_pace(Pace) | call_rain | drop_pebble | plant_tree | follow_water | show_help
+type Action =
+  | set_pace(Pace)
+  | call_rain
+  | drop_pebble
+  | plant_tree
+  | follow_water
+  | show_chronicle
+  | show_help
 
 const commands: List<Command<Action>> = [
   Command { id: :set_pace(:paused), label: "Pause", keys: "1" },
@@ -19,11 +27,14 @@ const commands: List<Command<Action>> = [
   Command { id: :drop_pebble, label: "Drop a pebble", keys: "p" },
   Command { id: :plant_tree, label: "Plant a tree", keys: "t" },
   Command { id: :follow_water, label: "Follow the water", keys: "f" },
+  Command { id: :show_chronicle, label: "Chronicle", keys: "c" },
   Command { id: :show_help, label: "About the well", keys: "?" },
 ]
 
 var listener = shortcuts.Listener()
-pub var shows_help = false
+var shows_help = false
+var shows_chronicle = false
+pub live holds_time = @shows_help or @shows_chronicle
 
 // A key that's held down is one choice, and not many.
 pub fn press(key: KeyEvent) {
@@ -34,6 +45,7 @@ pub fn press(key: KeyEvent) {
     :drop_pebble => visit.drop_pebble_in_middle()
     :plant_tree => visit.plant_tree_anywhere()
     :follow_water => visit.toggle_following()
+    :show_chronicle => @shows_chronicle = true
     :show_help => @shows_help = true
   }
 }
@@ -94,6 +106,10 @@ pub view Almanac() {
     </div>
     <div class="row">
       <button on.click={visit.call_rain()}><Icon name={icons.cloud_rain}/>"Call the rain"</button>
+      <button on.click={@shows_chronicle = true}>
+        <Icon name={icons.scroll_text}/>
+        "Chronicle"
+      </button>
       <button
         class="icon"
         aria-label="Follow the water"
@@ -114,6 +130,7 @@ pub view Almanac() {
     </div>
   </section>
   if @shows_help { <Help/> }
+  if @shows_chronicle { <chart.Chronicle on.close={@shows_chronicle = false}/> }
 }
 
 view Help() {

@@ -14,6 +14,17 @@ pub fn open_well(address: Str, is_drawn: Bool = true) -> BrowserTab {
   tab
 }
 
+// A tab with no page yet, which never draws. That's far quicker, for a test that only reads words.
+pub fn open_undrawn(is_phone: Bool = false) -> BrowserTab {
+  tab = open_blank_tab()
+  tab.add_gpu()
+  if is_phone { tab.add_touch_screen() }
+  tab.resize(if is_phone { 390 } else { 1280 }, 800)
+  tab.set_frame_rate(10)
+  tab.set_gpu_drawing(false)
+  tab
+}
+
 // Here the whole picture has nine pixels to a meter, and each is two of the screen's across.
 pub fn open_phone() -> BrowserTab {
   tab = open_blank_tab()
@@ -92,4 +103,18 @@ pub fn drag(tab: BrowserTab, right: F64, down: F64) {
   tab.pointer_down()
   tab.point_at(css("canvas"), 350.0 + right, 205.0 + down)
   tab.pointer_up()
+}
+
+// What the open chronicle tells of its chosen year.
+pub fn entry(tab: BrowserTab) -> Text { tab.texts(css(".chosen h3, .chosen li")).join(" | ") }
+
+pub fn entry_for(tab: BrowserTab, year: Int) -> Text {
+  tab.click(css("#year-{year - 1}"))
+  entry(tab)
+}
+
+// Opens a well on exactly the day in its address. No frame comes before the pause.
+pub fn visit_paused(tab: BrowserTab, address: Str) {
+  tab.visit(address)
+  tab.press("1")
 }
