@@ -33,6 +33,9 @@ h1, .almanac h2 { margin: 0; font-weight: 400; }
 
 .almanac { right: 1.5rem; display: grid; justify-items: end; gap: 0.45rem; font-variant-numeric: lining-nums tabular-nums; }
 .almanac h2 { font-size: 2.2rem; line-height: 1; }
+.past { display: flex; flex-wrap: wrap; align-items: center; justify-content: end; gap: 0.2rem 0.6rem; color: #ffd27a; }
+.past span { font-style: italic; }
+.past button { border: 1px solid #e0a458; background: #33261ee0; color: inherit; }
 .almanac .row { --gap: 0.4rem; }
 .almanac .row button, .almanac .segmented { background: #33261ee0; }
 .almanac button[aria-pressed="true"], .almanac .row button[aria-pressed="true"] { background: #e0a458; color: #21140f; }
@@ -55,6 +58,15 @@ main:has(.chronicle) .toast { visibility: hidden; } /* They would lie over its c
   .almanac button:not(.icon) { padding-inline: 0.4rem; font-size: 0.85rem; }
   .almanac button:not(.icon) svg { display: none; }
   .toast { font-size: 1rem; }
+  .past { position: fixed; inset: 0.2rem 0 auto; width: max-content; margin-inline: auto; padding-left: 0.7rem; border-radius: var(--radius); background: #1c1310c8; }
+  main:has(.past) .toasts { margin-top: 2rem; }
+}
+
+/* On its side, a phone has no height to spare, so the buttons have to fit on one line. */
+@media (min-width: 560px) and (max-height: 520px) {
+  .almanac { max-width: 44vw; }
+  .almanac h2 { font-size: 1.6rem; }
+  .almanac .row { --gap: 0.2rem; }
 }
 
 /* An upright phone has no room beside the well, so its panels are stacked below it. */
@@ -71,4 +83,10 @@ main:has(.chronicle) .toast { visibility: hidden; } /* They would lie over its c
   .almanac > div { grid-column: 1 / -1; justify-self: center; }
   .almanac button:not(.icon) { padding-inline: 0.75rem; font-size: 1rem; }
   .toasts { --toasts-inset: 3.2rem 0 auto 0; max-width: calc(100vw - 1.5rem); }
+  .past { top: 3.6rem; }
+  main:has(.past) .toasts { margin-top: 3.5rem; }
+}
+
+@media (max-width: 359px) {
+  .almanac button:not(.icon) { padding-inline: 0.5rem; font-size: 0.9rem; }
 }

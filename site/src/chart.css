@@ -52,13 +52,16 @@ ul { padding: 0; list-style: none; }
 .overview.few { display: none; }
 @media (min-width: 71rem) { .overview.some { display: none; } }
 
-.chosen { display: grid; grid-template-columns: 14rem 13rem 1fr; align-content: start; align-items: start; gap: 0.6rem 2rem; min-height: 8.25rem; padding-top: 0.5rem; }
+.chosen { display: grid; grid-template-columns: 14rem 13rem 1fr; align-items: start; gap: 0.6rem 2rem; min-height: 7.5rem; padding-top: 0.5rem; }
 .stepper { display: flex; align-items: center; justify-content: space-between; touch-action: manipulation; }
 h3 { font-size: 1.7rem; font-weight: 400; white-space: nowrap; }
 .facts { display: grid; gap: 0.3rem; }
 .facts li { display: flex; align-items: center; gap: 0.5rem; color: var(--light, inherit); }
 .facts .quiet { color: #b39c7c; }
-.days ul { display: flex; flex-wrap: wrap; gap: 0.4rem; margin-top: 0.4rem; }
+.days { display: flex; flex-direction: column; align-items: start; gap: 0.45rem; align-self: stretch; }
+.days ul { display: flex; flex-wrap: wrap; gap: 0.4rem; }
+.days li button { border: 1px solid #e0a45866; border-radius: 2rem; background: #e0a4581c; color: #ffe9c2; }
+.days .primary { margin-top: auto; }
 
 @media (hover: hover) {
   .year[aria-selected="false"]:hover { background: #e0a45818; }
@@ -70,7 +73,9 @@ h3 { font-size: 1.7rem; font-weight: 400; white-space: nowrap; }
   .rules span, .rules i { padding-right: 0.35rem; font-size: 0.75rem; }
   .year { flex-basis: 1.9rem; scroll-margin-inline: 7rem; }
   .overview { margin-inline: 0.6rem; }
-  .chosen { grid-template-columns: 1fr; min-height: 17.5rem; }
+  .chosen { grid-template: auto auto 1fr / 1fr; min-height: 18.5rem; }
+  .days li button { padding-inline: 0.7rem; font-size: 0.95rem; }
+  .days .primary { align-self: stretch; }
   .facts { grid-template-columns: 1fr 1fr; min-height: 3rem; font-size: 0.95rem; }
 }
 

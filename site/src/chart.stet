@@ -3,7 +3,7 @@ import icons { Icon }
 import widgets/dialog
 import widgets/list_keys
 import ./layout { meters }
-import ./rules/calendar { year_of }
+import ./rules/calendar { Day, year_of }
 import ./rules/carvings { Carving, highest_ledge }
 import ./rules/chronicle { Monsoon, Year }
 import ./visit
@@ -125,6 +125,7 @@ pub view Chronicle(on.close) {
         has_called_rain={@timeline.history.has_called_rain_in(@chosen)}
         trees={@timeline.history.trees_planted_in(@chosen)}
       />
+      <Days year={@timeline.chronicle.years[@chosen]} on.leave={on.close()}/>
     </div>
   </dialog.Dialog>
 }
@@ -186,8 +187,6 @@ fn outline(years: [Year], span: Int, monsoon: Monsoon) -> Text {
 }
 
 view Entry(year: Year, has_called_rain: Bool, trees: Int) {
-  whole = Carving.all.filter(carving => year.whole_on[Int(carving)] is not none)
-
   <ul class="facts">
     <li><Icon name={icons.waves}/>"{water(year)} of water"</li>
     if news(year.monsoon) is some(told) {
@@ -205,12 +204,27 @@ view Entry(year: Year, has_called_rain: Bool, trees: Int) {
       if trees == 0 { "No trees planted" } else { "You planted {trees.with_noun("tree", "trees")}" }
     </li>
   </ul>
+}
+
+// The days of a year that the viewer can go to.
+view Days(year: Year, on.leave) {
+  fn go_to(day: Day, carving: Carving?) {
+    visit.go_to(day, carving: carving)
+    on.leave()
+  }
+
   <div class="days">
-    <p>
-      if whole.is_empty() { "No carving was whole." } else { "These were whole:" }
-    </p>
+    if year.whole_on.all(day => day is none) {
+      <p>"No carving was whole."</p>
+    } else {
+      <p>"These were whole. Choose one to see it again."</p>
+    }
     <ul>
-      for carving in whole { <li>{carving.whole}</li> }
+      for carving in Carving.all {
+        day = year.whole_on[Int(carving)] else continue
+        <li><button on.click={go_to(day, carving)}>{carving.whole}</button></li>
+      }
     </ul>
+    <button class="primary" on.click={go_to(year.first_day, none)}>"Go to its first day"</button>
   </div>
 }

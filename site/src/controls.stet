@@ -95,6 +95,12 @@ pub view Almanac() {
   }
 
   <section class="almanac" aria-label="Time">
+    if visit.world.timeline.is_past() {
+      <div class="past">
+        <span role="status">"This is the past."</span>
+        <button on.click={visit.return_to_present()}>"Return to the present"</button>
+      </div>
+    }
     <h2>"Year {@year}"</h2>
     <p>"{@season} · {@depth} m of water"</p>
     <div class="segmented" role="group" aria-label="Pace">

@@ -1,5 +1,5 @@
-import test_tabs { BoundingBox, css, wait }
-import ./looking { open_phone, open_well }
+import test_tabs { BoundingBox, BrowserTab, css, wait }
+import ./looking { go_back, open_phone, open_undrawn, open_well }
 
 with test_tabs
 
@@ -29,6 +29,27 @@ fn finished_picture(width: F64, height: F64, ledge: F64) -> BoundingBox {
   BoundingBox { x: (width - side) / 2.0, y: waterline - side / 2.0, width: side, height: side }
 }
 
+// Where words or buttons leave the window, or cover each other or a carving, in any of them.
+fn layout_faults(tab: BrowserTab) -> Text {
+  var faults = List<Text>()
+  for (width, height) in windows {
+    tab.resize(width, height)
+    (across, down) = (F64(width), F64(height))
+    tab.point_at(css("canvas"), across / 2.0, down / 2.0)  // This fails if anything is in front.
+    pictures = [2.4, 6.0, 13.2].map(ledge => finished_picture(across, down, ledge))
+    boxes =
+      tab.bounding_boxes(css("section :is(h1, h2, p, button), .past span, .zoom button, .toast"))
+    for index, box in boxes {
+      fits = 0.0 <= box.x <= across - box.width and 0.0 <= box.y <= down - box.height
+      if not fits or (boxes[..index] + pictures).any(other => other.overlaps(box)) {
+        faults.push("{width} by {height}: at {box.x.round()}, {box.y.round()}")
+      }
+    }
+  }
+
+  faults.join("\n")
+}
+
 test "in any window, the words and buttons fit, and cover neither each other nor a new carving" {
   set_time_limit(20m)
   tab = if each(true, false) { open_phone() } else { open_well("/", is_drawn: false) }
@@ -42,23 +63,24 @@ test "in any window, the words and buttons fit, and cover neither each other nor
   tab.click("Flow")
   wait(2s)
   expect tab.is_visible("In the last of the water, the thorns are the moon and stars.")
+  expect layout_faults(tab) == ""
+}
 
-  var faults = List<Text>()
-  for (width, height) in windows {
-    tab.resize(width, height)
-    (across, down) = (F64(width), F64(height))
-    tab.point_at(css("canvas"), across / 2.0, down / 2.0)  // This fails if anything is in front.
-    pictures = [2.4, 6.0, 13.2].map(ledge => finished_picture(across, down, ledge))
-    boxes = tab.bounding_boxes(css("section :is(h1, h2, p, button), .zoom button, .toast"))
-    for index, box in boxes {
-      fits = 0.0 <= box.x <= across - box.width and 0.0 <= box.y <= down - box.height
-      if not fits or (boxes[..index] + pictures).any(other => other.overlaps(box)) {
-        faults.push("{width} by {height}: at {box.x.round()}, {box.y.round()}")
-      }
-    }
-  }
+test "in the past too, the words and buttons fit any window, and cover nothing" {
+  set_time_limit(20m)
+  tab = open_undrawn(is_phone: each(true, false))
 
-  expect faults.join("\n") == ""
+  // This has the longest year, season and caption, all seven names, and as many captions as can
+  // show.
+  tab.visit("/?seed=7&day=216000")
+  wait(2s)
+  go_back(tab, 600)
+  tab.press("r")
+  tab.press("c")
+  tab.type("Year", "559")
+  tab.click(css(".days button", text: "Moon and stars"))
+  expect tab.is_visible("Return to the present") and tab.has_text(css(".toast"), "the thorns are")
+  expect layout_faults(tab) == ""
 }
 
 test "in any window, the help opens at its beginning" {

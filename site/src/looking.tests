@@ -118,3 +118,12 @@ pub fn visit_paused(tab: BrowserTab, address: Str) {
   tab.visit(address)
   tab.press("1")
 }
+
+// `label` is a carving's name, or that of the button for the year's first day.
+pub fn go_back(tab: BrowserTab, year: Int, label: Str = "Go to its first day") {
+  tab.press("c")
+  _ = entry_for(tab, year)
+  tab.click(css(".days button", text: label))
+}
+
+pub fn is_paused(tab: BrowserTab) -> Bool { tab.attribute("Pause", "aria-pressed") == "true" }

@@ -4,6 +4,7 @@ import extra/gestures { Motion }
 import widgets/toasts
 import ./address
 import ./layout { ground }
+import ./rules/calendar { Day }
 import ./rules/carvings { Carving }
 import ./seasons
 import ./timeline { Pace }
@@ -14,6 +15,8 @@ pub var world =
   World(address.seed_in(Window.address()) else random_seed(), address.day_in(Window.address()))
 
 fn random_seed() -> u32 { u32(Random.below(100_000)) }
+
+const already_lived = "That day has been lived."
 
 table caption(carving: Carving) -> Str {
   :stars       => "In the last of the water, the thorns are the moon and stars."
@@ -32,10 +35,17 @@ pub fn step(seconds: F32, holds_time: Bool) {
   honored_before = @world.timeline.honored
   may_lean = not Window.matches_media("(prefers-reduced-motion: reduce)")
   @world.step(seconds, may_lean: may_lean, holds_time: holds_time)
-  if @world.timeline.honored is some(carving) and honored_before != carving {
-    toasts.show(caption(carving), duration: 7s)
-  }
+  if @world.timeline.honored is some(carving) and honored_before != carving { announce(carving) }
 }
+
+fn announce(carving: Carving) { toasts.show(caption(carving), duration: 7s) }
+
+pub fn go_to(day: Day, carving: Carving? = none) {
+  @world.go_to(day, carving: carving)
+  if carving is some(whole) { announce(whole) }
+}
+
+pub fn return_to_present() { go_to(@world.timeline.history.present) }
 
 // x and y are in the window's pixels.
 pub fn tap(x: F64, y: F64) {
@@ -57,7 +67,12 @@ pub fn plant_tree_anywhere() {
 }
 
 fn plant_tree(at: Vec2) {
-  if not @world.plant_tree(at) { toasts.show("The fields have no room for another tree.") }
+  if @world.plant_tree(at) { return }
+  if @world.timeline.is_past() {
+    toasts.show(already_lived)
+  } else {
+    toasts.show("The fields have no room for another tree.")
+  }
 }
 
 pub fn move_camera(motion: Motion) { @world.move_camera(motion) }
@@ -70,7 +85,9 @@ pub fn wait_for(carving: Carving) { @world.timeline.wait_for(carving) }
 
 pub fn call_rain() {
   if @world.timeline.call_shower() { return }
-  if seasons.shows_drought(@world.timeline.well) {
+  if @world.timeline.is_past() {
+    toasts.show(already_lived)
+  } else if seasons.shows_drought(@world.timeline.well) {
     toasts.show("No cloud answers. This is the drought.")
   } else {
     toasts.show("No cloud answers. A drought is coming.")

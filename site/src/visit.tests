@@ -1,0 +1,97 @@
+import test_tabs { becomes_true, css, role, wait }
+import ./looking {
+  almanac, bright_lines, carving_names, difference, entry, entry_for, go_back, is_paused,
+  open_undrawn, open_well, row, skip, touch, visit_paused,
+}
+
+with test_tabs
+
+test "the viewer goes to the cranes, to two first days, and back to the present" {
+  set_time_limit(20m)
+  tab = open_undrawn()
+  visit_paused(tab, "/?seed=7&day=12700")
+  go_back(tab, 34, label: "Cranes")
+  wait(3s)
+  expect tab.count(css("dialog")) == 0 and is_paused(tab) and tab.is_enabled("Zoom out")
+  expect almanac(tab) == ["Year 34", "The great flood · 24.0 m of water"]
+  expect tab.texts(css(".whole b")) == ["Cranes"] and tab.is_visible("This is the past.")
+  expect tab.is_visible("Once in a lifetime, the sails are cranes in flight.")
+
+  tab.click(css(".ledges b", text: "Moon and stars"))
+  go_back(tab, 3)
+  wait(1s)
+  expect almanac(tab) == ["Year 3", "Winter · 10.3 m of water"] and is_paused(tab)
+  expect carving_names(tab) == "Sails? Sprouts? Scallops? Lotuses Fish Mounds? Thorns?"
+  tab.press("c")
+  expect tab.count(role(:option)) == 36 and entry(tab).starts_with("Year 3 |")
+  expect entry_for(tab, 34).ends_with("Cranes")
+  tab.press("escape")
+
+  go_back(tab, 1)
+  expect almanac(tab) == ["Year 1", "Summer · 8.7 m of water"]
+  tab.click("Flow")
+  tab.click("Return to the present")
+  wait(1s)
+  expect almanac(tab) == ["Year 36", "Summer · 14.0 m of water"] and is_paused(tab)
+  expect not tab.is_visible("This is the past.") and not tab.is_visible("Return to the present")
+}
+
+test "the chronicle tells of a called shower, and of the water that it changed" {
+  set_time_limit(20m)
+  tab = open_undrawn()
+  tab.visit("/?seed=7&day=400")
+  tab.click("Call the rain")
+  tab.click("Scallops?")
+  expect becomes_true(60s, () => is_paused(tab))
+  tab.press("c")
+  expect entry_for(tab, 2)
+    == "Year 2 | 8.1 to 13.6 m of water | You called the rain | No trees planted | Fish | Lotuses"
+  expect entry_for(tab, 3)
+    == "Year 3 | 6.0 to 14.4 m of water | No rain called | No trees planted | Fish | Lotuses"
+}
+
+test "before the present, the rain and planting are refused, and a tree waits for its day" {
+  set_time_limit(20m)
+  tab = open_well("/?seed=7&day=1000", is_drawn: false)
+  tab.press("1")
+  touch(tab, 8.0, 26.6)
+  touch(tab, -8.0, 26.6)
+  tab.press("4")
+  expect becomes_true(20s, () => almanac(tab)[0] == "Year 4")
+  tab.press("c")
+  expect entry_for(tab, 3).contains("You planted 2 trees")
+  tab.click("Go to its first day")
+  wait(8s)
+
+  for deed in 0..4 {
+    expect tab.count(css(".toast")) == 0
+    match deed {
+      0 => tab.press("r")
+      1 => tab.press("t")
+      2 => touch(tab, 0.0, 34.0)
+      else => touch(tab, 8.0, 26.6)
+    }
+
+    expect tab.is_visible("That day has been lived.") and is_paused(tab)
+    tab.click("Dismiss")
+    tab.point_at(css("canvas"), 350.0, 205.0)
+  }
+
+  tab.press("p")
+  expect tab.count(css(".toast")) == 0
+  skip(tab, 0s)
+  expect bright_lines(row(tab, -3.0, 5.15, 60)) >= 2
+  where_planted = row(tab, 7.0, 27.7, 20)
+
+  tab.set_gpu_drawing(false)
+  tab.click("Return to the present")
+  for _ in 0..16 { tab.press("t") }
+  expect tab.count(css(".toast")) == 0
+  tab.press("t")
+  expect tab.is_visible("The fields have no room for another tree.")
+
+  // On the year's first day, the field looked as one does that was never planted.
+  visit_paused(tab, "/?seed=7&day=720")
+  skip(tab, 0s)
+  for index, bare in row(tab, 7.0, 27.7, 20) { expect difference(bare, where_planted[index]) < 4 }
+}
