@@ -9,11 +9,19 @@ pub fn seed_in(address: Str) -> u32? { u32.of(try number_in(address, "seed")) }
 
 pub fn day_in(address: Str) -> Int { (number_in(address, "day") else 0).clamp(0, latest_day) }
 
-fn number_in(address: Str, name: Str) -> Int? {
-  query = try address.cut('#').0.cut('?').1
-  (try url.find_param(query, name)).to_int()
+// An address that names a seed or a day, even one that makes no sense, isn't for the kept well.
+pub fn is_visit(address: Str) -> Bool {
+  value_in(address, "seed") is not none or value_in(address, "day") is not none
+}
+
+fn number_in(address: Str, name: Str) -> Int? { (try value_in(address, name)).to_int() }
+
+fn value_in(address: Str, name: Str) -> Text? {
+  url.find_param(try address.cut('#').0.cut('?').1, name)
 }
 
 expect seed_in("/?day=9&seed=7#top") == 7 and day_in("/?day=9&seed=7#top") == 9
 expect seed_in(each("/", "/?seed=", "/?seed=-1", "/?seed=rain", "/?seed=4294967296")) is none
 expect day_in("/") == 0 and day_in("/?day=-5") == 0 and day_in("/?day=999999999") == 216_000
+expect is_visit(each("/?seed=7", "/?day=0", "/?seed=rain", "/?a=1&day="))
+expect not is_visit(each("/", "/?", "/?from=seed", "/#top?seed=7"))

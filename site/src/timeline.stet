@@ -39,10 +39,17 @@ pub type Timeline {
   claim if @honored is some(carving) { @whole() == carving and @rest > 0 and @speed == 0 }
 
 // The days before `day` pass at once.
-pub fn Timeline.new(seed: u32, day: Int) -> Timeline {
-  start = Well(seed)
-  var timeline = Timeline { history: History(seed), chronicle: Chronicle(start), well: start }
-  while timeline.well.day < day { timeline.pass_day() }
+pub fn Timeline.new(seed: u32, day: Day) -> Timeline {
+  var untouched = History(seed)
+  untouched.reach(day)
+  Timeline.resume(untouched)
+}
+
+// Opens a well at its present.
+pub fn Timeline.resume(take history: History) -> Timeline {
+  start = Well(history.seed)
+  var timeline = Timeline { history, chronicle: Chronicle(start), well: start }
+  while timeline.is_past() { timeline.pass_day() }
   timeline
 }
 

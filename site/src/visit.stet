@@ -3,16 +3,42 @@ import shading { Vec2, vec2 }
 import extra/gestures { Motion }
 import widgets/toasts
 import ./address
+import ./keeping
 import ./layout { ground }
 import ./rules/calendar { Day }
 import ./rules/carvings { Carving }
 import ./seasons
-import ./timeline { Pace }
+import ./timeline { Pace, Timeline }
 import ./touch
 import ./world { World }
 
-pub var world =
-  World(address.seed_in(Window.address()) else random_seed(), address.day_in(Window.address()))
+pub var world = world_at(Window.address())
+
+fn world_at(opened: Str) -> World {
+  if not address.is_visit(opened) and keeping.kept_well() is some(history) {
+    return World.around(Timeline.resume(history))
+  }
+
+  World(address.seed_in(opened) else random_seed(), address.day_in(opened))
+}
+
+// A shower or a tree is saved at once, and the days twice a second.
+task keep_saving {
+  if not address.is_visit(Window.address()) { keeping.begin(@world.timeline.history) }
+  loop {
+    await sleep(500ms)
+    save()
+  }
+}
+
+task save_on_leaving {
+  loop {
+    await Window.wait_for(["pagehide", "visibilitychange"])
+    save()
+  }
+}
+
+fn save() { keeping.save(@world.timeline.history) }
 
 fn random_seed() -> u32 { u32(Random.below(100_000)) }
 
@@ -67,7 +93,7 @@ pub fn plant_tree_anywhere() {
 }
 
 fn plant_tree(at: Vec2) {
-  if @world.plant_tree(at) { return }
+  if @world.plant_tree(at) { return save() }
   if @world.timeline.is_past() {
     toasts.show(already_lived)
   } else {
@@ -84,7 +110,7 @@ pub fn set_pace(pace: Pace) { @world.timeline.set_pace(pace) }
 pub fn wait_for(carving: Carving) { @world.timeline.wait_for(carving) }
 
 pub fn call_rain() {
-  if @world.timeline.call_shower() { return }
+  if @world.timeline.call_shower() { return save() }
   if @world.timeline.is_past() {
     toasts.show(already_lived)
   } else if seasons.shows_drought(@world.timeline.well) {

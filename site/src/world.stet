@@ -26,8 +26,9 @@ pub type World {
   time: F64 = 0.0,
 }
 
-pub fn World.new(seed: u32, day: Int) -> World {
-  start = Timeline(seed, day)
+pub fn World.new(seed: u32, day: Day) -> World { World.around(Timeline(seed, day)) }
+
+pub fn World.around(take start: Timeline) -> World {
   World {
     awake: already_awake(start),
     neighbours: neighbours.gather(start.level()),

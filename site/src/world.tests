@@ -1,3 +1,4 @@
+import ./kept
 import ./life/figures
 
 test "the fish come alive only after the reflection has had its moment" {
@@ -109,4 +110,27 @@ test "two trees appear on the day that they were planted, and none can be added 
   world.go_to(1500)
   for _ in 0..16 { expect world.plant_tree(vec2(0, 27)) }
   expect not world.plant_tree(vec2(0, 27))
+}
+
+test "a well that's kept and opened again is as it was, with every shower and tree" (
+  seed: u32,
+  deeds: List<(u8, Bool)>,
+) {
+  var world = World(seed, 0)
+  for (steps, calls_rain) in deeds {
+    world.timeline.set_pace(:hurrying)
+    for _ in 0..steps { world.step(0.1) }
+    _ = if calls_rain {
+      world.timeline.call_shower()
+    } else {
+      world.plant_tree(vec2(F32(steps) / 7, 27.1))
+    }
+  }
+
+  text = kept.Kept { turn: 1, history: world.timeline.history }.text()
+  opened = World.around(Timeline.resume((kept.read(text) else panic("it can't be read")).history))
+  expect opened.timeline.well == world.timeline.well
+    and opened.timeline.marks == world.timeline.marks
+  expect opened.timeline.chronicle == world.timeline.chronicle and opened.trees() == world.trees()
+  expect opened.timeline.rain() == world.timeline.rain() and opened.timeline.pace == :flowing
 }

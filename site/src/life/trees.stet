@@ -48,7 +48,7 @@ fn village_trees() -> List<Tree> {
 pub fn standing(plantings: [Planting], day: Day) -> List<Tree> {
   var trees = village_trees()
   for planting in plantings {
-    if planting.day > day { break }
+    if planting.day > day { continue }
 
     // A tree only stands on the cut edge of the soil if its roots will miss the well.
     (x, y) = (meters(planting.x), meters(planting.y))

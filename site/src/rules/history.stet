@@ -1,5 +1,6 @@
 // All that it takes to live a well's days again: its seed, and what the viewer did on which day.
 // Things can only be done on the present day, so a day once lived never changes.
+import json { Json }
 import ./calendar { Day, year_of }
 import ./well { first_day }
 
@@ -13,12 +14,18 @@ pub data Planting { day: Day, x: Int, y: Int }
 // Both lists have the latest last.
 pub type History {
   pub readonly seed: u32,
-  pub readonly present: Day = first_day,
-  pub readonly showers: List<Day> = [],
-  pub readonly plantings: List<Planting> = [],
+  pub readonly present: Day,
+  pub readonly showers: List<Day>,
+  pub readonly plantings: List<Planting>,
 }
+  claim @present >= first_day and @plantings.size <= most_plantings
+  claim every day in @showers { first_day <= day <= @present }
+  claim every planting in @plantings { first_day <= planting.day <= @present }
+  claim @showers.is_sorted()
 
-pub fn History.new(seed: u32) -> History { History { seed } }
+pub History is Json
+
+pub fn History.new(seed: u32) -> History { History { seed, present: first_day, showers: [], plantings: [] } }
 
 pub fn History.reach(edit self, day: Day) { @present = max(@present, day) }
 

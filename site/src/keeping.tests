@@ -1,0 +1,97 @@
+import test_tabs { BrowserTab, css, wait }
+import ./looking { almanac, entry, go_back, open_undrawn }
+
+with test_tabs
+
+fn kept_in(tab: BrowserTab) -> History {
+  (kept.read(tab.stored(:local, key)) else panic("no well is kept")).history
+}
+
+fn well_number(tab: BrowserTab) -> Text {
+  tab.press("?")
+  heading = tab.texts(css("dialog h2"))[0]
+  tab.press("escape")
+  heading
+}
+
+test "a new well is kept, and a reload loses no shower or tree, and returns to its present at Flow" {
+  set_time_limit(20m)
+  tab = open_undrawn()
+  tab.visit("/")
+  expect well_number(tab) == "Well number {kept_in(tab).seed}" and kept_in(tab).present == 150
+  first = well_number(tab)
+
+  // These are saved at once, and the days within a second.
+  tab.press("r")
+  expect kept_in(tab).showers == [150]
+  tab.press("t")
+  expect kept_in(tab).plantings.size == 1
+  tab.press("4")
+  while almanac(tab)[0] != "Year 2" { wait(500ms) }
+  tab.press("1")
+  wait(1s)
+  present = kept_in(tab).present
+  expect present >= 360
+
+  tab.press("c")
+  before = entry(tab)
+  tab.press("escape")
+  go_back(tab, 1)
+  tab.reload()
+  expect well_number(tab) == first and tab.attribute("Flow", "aria-pressed") == "true"
+  expect not tab.is_visible("This is the past.") and kept_in(tab).present == present
+  tab.press("c")
+  expect entry(tab) == before
+  tab.press("home")
+  expect entry(tab).contains("You called the rain | You planted 1 tree")
+}
+
+test "a visit keeps nothing, and leaves the kept well alone" {
+  set_time_limit(20m)
+  tab = open_undrawn()
+  tab.visit("/?day=400")
+  wait(1s)
+  expect tab.stored_keys(:local).is_empty()
+
+  tab.visit("/")
+  first = well_number(tab)
+  tab.visit("/?seed=1&day=13560")
+  before = tab.stored(:local, key)
+  for deed in ["r", "t"] { tab.press(deed) }
+  wait(2s)
+  tab.visit("/?seed=rain")
+  expect tab.stored(:local, key) == before
+  tab.visit("/?from=a-friend")
+  expect well_number(tab) == first
+}
+
+test "with storage full, the page says so once, still goes back, and keeps the well when it can" {
+  set_time_limit(20m)
+  tab = open_undrawn()
+  tab.set_storage_full(true)
+  tab.visit("/")
+  tab.press("t")
+  wait(7s)
+  expect tab.texts(css(".toast")) == ["This browser can't keep the well. ×"]
+  tab.click("Dismiss")
+  tab.press("r")
+  wait(2s)
+  go_back(tab, 1)
+  expect tab.count(css(".toast")) == 0 and tab.is_visible("This is the past.")
+
+  tab.set_storage_full(false)
+  wait(1s)
+  expect kept_in(tab).plantings.size == 1 and kept_in(tab).showers.size == 1
+}
+
+test "with nonsense in place of the kept well, the page says so and keeps a new one" {
+  set_time_limit(20m)
+  tab = open_undrawn()
+  tab.store(:local, key, "nonsense")
+  tab.visit("/")
+  notice = "The kept well couldn't be read, so here is a new one."
+  expect tab.is_visible(notice) and almanac(tab) == ["Year 1", "Summer · 8.7 m of water"]
+  expect well_number(tab) == "Well number {kept_in(tab).seed}"
+  tab.reload()
+  expect not tab.is_visible(notice)
+}

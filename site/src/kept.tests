@@ -1,0 +1,29 @@
+// This is what the first version of the page saved, and every later one has to read it.
+const sample = `{"turn":5,"history":{"seed":7,"present":1725,"showers":[400,900],"plantings":[{"day":1000,"x":-8250,"y":27000}]}}`
+
+test "a kept well reads back as it was written" {
+  kept = read(sample) else panic("the sample can't be read")
+  expect kept.history.seed == 7 and kept.history.present == 1725 and kept.text() == sample
+  expect kept.history.has_shower(411) and kept.history.trees_planted_in(2) == 1
+}
+
+expect read(none) is none
+
+expect read(Text(each("", "nonsense", "null", "7", "[]", `{}`, `{"turn":5,"history":{"seed":7}}`)))
+  is none
+
+test "a well that couldn't have been lived can't be read" {
+  tree = `{"day":1000,"x":-8250,"y":27000}`
+  (right, wrong) = each(
+    (`"seed":7`, Text(`"seed":-7`)),
+    ("1725", Text("100")),
+    ("1725", Text("999")),
+    ("1725", Text("1000000000000")),
+    ("400,900", Text("900,400")),
+    ("400,900", Text("400,1726")),
+    ("400,900", Text("149,900")),
+    (`"day":1000`, Text(`"day":149`)),
+    (tree, List.filled(19, Text(tree)).join(",")),
+  )
+  expect sample.contains(right) and read(sample.replace(right, wrong)) is none
+}
