@@ -4,6 +4,7 @@ import gpu
 import graphics
 import extra/gestures
 import extra/zoomable/buttons
+import widgets/dialog
 import widgets/toasts
 import widgets/tooltips
 import ./camera { closest_scale }
@@ -83,6 +84,7 @@ view Page() {
       <controls.Almanac/>
       <ZoomButtons/>
     }
+    <dialog.ConfirmDialog/>
     <toasts.ToastList/>
     <tooltips.Tooltips/>
   </main>

@@ -3,6 +3,7 @@ import icons { Icon }
 import widgets/dialog
 import widgets/shortcuts { Command }
 import ./chart
+import ./keeping
 import ./rules/calendar { year_of }
 import ./rules/carvings { Carving }
 import ./seasons
@@ -139,6 +140,17 @@ pub view Almanac() {
   if @shows_chronicle { <chart.Chronicle on.close={@shows_chronicle = false}/> }
 }
 
+// The help stays open behind the question, and so goes on holding time.
+fn may_replace_kept_well() -> Bool {
+  kept = keeping.kept_well() else return true
+  await dialog.confirm(
+    "Replace the kept well?",
+    detail: "Well number {kept.seed} has reached year {year_of(kept.present) + 1}. Its chronicle, showers and trees will be lost.",
+    accept: "Replace it",
+    is_destructive: true,
+  )
+}
+
 view Help() {
   live seed = visit.world.timeline.well.climate.seed
 
@@ -150,10 +162,25 @@ view Help() {
     <p>
       "Touch the sky to call the rain, the water to drop a pebble, a field to plant a tree, or a carving to wait for it. Drag, pinch or scroll to look closer, or use the arrow keys, + and −. To see it all again, press 0."
     </p>
+    if keeping.is_visit {
+      <p>"This is a visit. Its years and trees will be lost when you leave, unless you keep it."</p>
+    }
     <shortcuts.Sheet commands={commands}/>
     <footer>
+      if keeping.is_visit {
+        <button
+          on.click={
+            if not await may_replace_kept_well() { return }
+            visit.keep_well()
+            @shows_help = false
+          }
+        >
+          "Keep this well"
+        </button>
+      }
       <button
         on.click={
+          if not await may_replace_kept_well() { return }
           visit.find_another_well()
           @shows_help = false
         }

@@ -1,5 +1,5 @@
-import test_tabs { BrowserTab, css, wait }
-import ./looking { almanac, entry, go_back, open_undrawn }
+import test_tabs { BrowserTab, becomes_true, css, role, wait }
+import ./looking { almanac, entry, entry_for, go_back, is_paused, open_undrawn }
 
 with test_tabs
 
@@ -94,4 +94,76 @@ test "with nonsense in place of the kept well, the page says so and keeps a new 
   expect well_number(tab) == "Well number {kept_in(tab).seed}"
   tab.reload()
   expect not tab.is_visible(notice)
+}
+
+const question = "Replace the kept well?"
+
+test "a visit that's kept is the well that a reload returns to, until another is kept" {
+  set_time_limit(20m)
+  tab = open_undrawn()
+  tab.visit("/?seed=7&day=400")
+  tab.click("Call the rain")
+  tab.click("Scallops?")
+  expect becomes_true(60s, () => is_paused(tab))
+  tab.press("t")
+  tab.press("?")
+  tab.click("Keep this well")
+  expect tab.count(css("dialog")) == 0 and tab.address() == "/" and is_paused(tab)
+  tab.press("c")
+  years = [1, 2, 3, 4, 5].map(year => entry_for(tab, year))
+  expect years[1].contains("You called the rain") and years[4].contains("You planted 1 tree")
+  tab.press("escape")
+
+  go_back(tab, 2)
+  tab.reload()
+  expect almanac(tab) == ["Year 5", "Harvest · 16.8 m of water"] and kept_in(tab).present == 1725
+  expect tab.attribute("Flow", "aria-pressed") == "true"
+  tab.press("c")
+  expect [1, 2, 3, 4, 5].map(year => entry_for(tab, year)) == years
+
+  tab.visit("/?seed=1&day=13560")
+  for deed in ["r", "t", "?"] { tab.press(deed) }
+  tab.click("Keep this well")
+  expect tab.is_visible(question)
+  tab.click("Cancel")
+  tab.visit("/")
+  tab.press("?")
+  expect tab.is_visible("Well number 7") and not tab.is_visible("Keep this well")
+  expect kept_in(tab).showers == [400] and kept_in(tab).plantings.size == 1
+
+  tab.visit("/?seed=1&day=13560")
+  tab.press("?")
+  tab.click("Keep this well")
+  tab.click("Replace it")
+  tab.reload()
+  expect well_number(tab) == "Well number 1" and almanac(tab)[0] == "Year 38"
+}
+
+test "Find another well asks before it replaces the kept one, during a visit too" {
+  set_time_limit(20m)
+  tab = open_undrawn()
+  tab.visit("/?seed=7&day=1725")
+  tab.press("?")
+  tab.click("Keep this well")
+  for address in ["/", "/?seed=7&day=1725"] {
+    tab.visit(address)
+    before = kept_in(tab)
+    tab.press("?")
+    tab.click("Find another well")
+    wait(2s)
+    expect tab.is_visible(question)
+    tab.click("Cancel")
+    tab.reload()
+    expect well_number(tab) == "Well number 7" and kept_in(tab) == before
+
+    tab.press("?")
+    tab.click("Find another well")
+    tab.click("Replace it")
+    found = well_number(tab)
+    expect found != "Well number 7" and found != "Well number {before.seed}"
+    tab.press("c")
+    expect tab.count(role(:option)) == 1
+    tab.reload()
+    expect well_number(tab) == found and almanac(tab)[0] == "Year 1"
+  }
 }

@@ -120,4 +120,9 @@ pub fn call_rain() {
   }
 }
 
-pub fn find_another_well() { @world = World(random_seed(), 0) }
+pub fn keep_well() { keeping.take_up(@world.timeline.history) }
+
+pub fn find_another_well() {
+  @world = World(random_seed(), 0)
+  keep_well()
+}
