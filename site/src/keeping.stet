@@ -9,9 +9,21 @@ const key = "well"
 
 // This is none during a visit.
 var turn: Int? = none
+
+// What was stored when this tab last looked. Anything else was written by another.
+var last_seen: Text? = none
+var is_displaced = false
 var has_warned = false
 
 pub live is_visit = @turn is none
+
+// This tab is probably hidden when it loses the well, so the notice waits to be read.
+task tell_of_visit {
+  run while @is_displaced
+
+  notice = "Another tab is keeping the well, so this one is now a visit."
+  _ = await toasts.show_with_button(notice, "OK", duration: 0s)
+}
 
 fn stored() -> Text? { Storage.get(:local, key) }
 
@@ -28,15 +40,24 @@ pub fn begin(history: History) {
 
 // Makes this the kept well, in place of any other, and this tab its keeper.
 pub fn take_up(history: History) {
-  @turn = Clock.now().ms()
+  (@last_seen, @is_displaced) = (stored(), false)
+  @turn = kept.next_turn(@last_seen, Clock.now().ms())
   save(history)
 }
 
 pub fn save(history: History) {
   if @turn is not some(own_turn) { return }
 
+  found = stored()
+  if found != @last_seen and not kept.may_replace(found, own_turn) {
+    (@turn, @is_displaced) = (none, true)
+    return
+  }
+
   text = Kept { turn: own_turn, history }.text()
-  if stored() == text or Storage.set(:local, key, text) {
+  if found == text or Storage.set(:local, key, text) {
+    @last_seen = text
+
     // A reload has to come back to this well, and not to the visit that it began as.
     if address.is_visit(Window.address()) { router.replace("/") }
   } else if not @has_warned {

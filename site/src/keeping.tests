@@ -167,3 +167,55 @@ test "Find another well asks before it replaces the kept one, during a visit too
     expect well_number(tab) == found and almanac(tab)[0] == "Year 1"
   }
 }
+
+const displaced = "Another tab is keeping the well, so this one is now a visit."
+
+test "of two tabs that run at once, the later keeps the well, and the earlier says it's a visit" {
+  set_time_limit(20m)
+  (first, second) = (open_undrawn(), open_undrawn())
+  first.visit("/")
+  wait(1s)
+  expect not first.is_visible(displaced)
+  first.hide()
+  second.visit("/")
+  wait(12s)
+  first.show()
+  expect first.is_visible(displaced) and not second.is_visible(displaced)
+
+  second.press("t")
+  for _ in 0..3 { first.press("t") }
+  wait(1s)
+  second.close()
+  first.visit("/?seed=1")
+  first.visit("/")
+  first.press("c")
+  expect entry(first).contains("You planted 1 tree")
+}
+
+test "a tab that has lost the well can take it back, and then the other is the visit" {
+  set_time_limit(20m)
+  (first, second) = (open_undrawn(), open_undrawn())
+  first.visit("/")
+  second.visit("/")
+  first.press("t")
+  first.press("?")
+  first.click("Keep this well")
+  first.click("Replace it")
+  wait(1s)
+  expect second.is_visible(displaced) and not first.is_visible(displaced)
+  expect kept_in(first).plantings.size == 1
+}
+
+test "a tab mends an earlier tab's last save, and never writes over a later tab that it missed" {
+  set_time_limit(20m)
+  tab = open_undrawn()
+  tab.visit("/")
+  own = kept.read(tab.stored(:local, key)) else panic("no well is kept")
+  tab.store(:local, key, Kept { turn: own.turn - 1, history: History(7) }.text())
+  expect kept_in(tab).seed == own.history.seed and not tab.is_visible(displaced)
+
+  later = Kept { turn: own.turn + 1, history: History(7) }.text()
+  tab.store(:local, key, later, is_heard: false)
+  tab.press("t")
+  expect tab.stored(:local, key) == later and tab.is_visible(displaced)
+}

@@ -18,3 +18,14 @@ pub fn read(stored: Text?) -> Kept? {
   kept = try json.try_decode<Kept>(try stored)
   if kept.history.present > latest_present { none } else { kept }
 }
+
+// The time is in milliseconds. A clock that has been put back doesn't cost a tab its turn.
+pub fn next_turn(stored: Text?, now: Int) -> Int {
+  max(now, (read(stored)?.turn else 0).checked_add(1) else 0)
+}
+
+// Whether the tab that has this turn may write over a text that it hasn't seen before. A browser
+// has no lock, so an earlier tab may save once more before it hears of a later one.
+pub fn may_replace(stored: Text?, turn: Int) -> Bool {
+  stored is none or (read(stored) is some(kept) and kept.turn < turn)
+}

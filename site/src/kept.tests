@@ -27,3 +27,12 @@ test "a well that couldn't have been lived can't be read" {
   )
   expect sample.contains(right) and read(sample.replace(right, wrong)) is none
 }
+
+test "a later tab's turn is later whatever the clock says, and only it may write over the other" (
+  first: u32,
+  now: u32,
+) {
+  earlier = Kept { turn: first, history: History(7) }
+  later = Kept { turn: next_turn(earlier.text(), now), history: History(7) }
+  expect may_replace(earlier.text(), later.turn) and not may_replace(later.text(), earlier.turn)
+}

@@ -31,9 +31,10 @@ task keep_saving {
   }
 }
 
-task save_on_leaving {
+// This covers leaving the page, and finds out at once if another tab has taken the well.
+task save_on_events {
   loop {
-    await Window.wait_for(["pagehide", "visibilitychange"])
+    await Window.wait_for(["pagehide", "visibilitychange", "storage"])
     save()
   }
 }
