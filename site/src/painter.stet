@@ -68,7 +68,7 @@ fn Painter.draw_dry_things(self, edit pass: RenderPass, world: World, scene: Sce
   for frieze in @friezes { frieze.draw(edit pass, scene) }
   stains.draw(edit pass, world.timeline.marks, scene)
   walkers = world.neighbours.map(neighbour => figures.walking(neighbour, scene.years))
-  figures.draw(edit pass, figures.sitting(scene) + walkers, scene)
+  figures.draw(edit pass, figures.sitting(scene) + figures.passing(scene) + walkers, scene)
   festivals.draw_lamps(edit pass, scene)
   @draw_creatures(edit pass, world, scene)
 }

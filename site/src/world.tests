@@ -40,7 +40,7 @@ test "as the years fly from the drought to the flood, no frame has anyone under 
     world.step(0.1)
     scene = world.scene(410)
     walkers = world.neighbours.map(neighbour => figures.walking(neighbour, scene.years))
-    for figure in figures.sitting(scene) + walkers {
+    for figure in figures.sitting(scene) + figures.passing(scene) + walkers {
       expect figure.opacity == 0 or figure.feet.y >= world.timeline.level()
     }
   }

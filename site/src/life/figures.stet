@@ -3,11 +3,12 @@
 import gpu
 import graphics { RenderPass }
 import shading {
-  Quad, Rgb, Rgba, Vec2, abs, direction, fract, mix, sin, smoothstep, srgb, transparent, vec2,
+  Quad, Rgb, Rgba, Vec2, abs, direction, floor, fract, mix, modulo, round, sin, smoothstep, srgb,
+  transparent, vec2,
 }
 import ../layout
 import ../scene { Scene }
-import ../shapes { disc, limb, oval, repeat }
+import ../shapes { disc, hash, limb, oval, repeat }
 import ./neighbours { Neighbour }
 
 pub const dyes = [
@@ -18,6 +19,11 @@ pub const dyes = [
 const cotton = srgb(0xf7f0e0)
 const skin = srgb(0xb0734a)
 const brass = srgb(0xffcb52)
+
+// Bays are counted from the middle of the well. These are where each gallery's first friends sit.
+const first_bays: [F32; 6] = [1, -3, 4, -2, 6, -7]
+const stay_years: F32 = 6
+const fading_years: F32 = 0.3
 
 // `facing` is 1 for the right and -1 for the left. `swing` is how far the legs are apart, from -1
 // to 1. `stoop` lowers the pot to the water, and `crouch` only folds the legs.
@@ -73,20 +79,58 @@ pub fn sitting(scene: Scene) -> List<Figure> {
     }
   }
 
-  bays: [F32] = [1, -3, 4, -2, 6, -7]
-  List.filled_by(2 * bays.size, index => {
-    (storey, side) = (index / 2, F32(index % 2 * 2 - 1))
-    floor_y = layout.lowest_ledge + F32(storey) * layout.storey_height + layout.gallery_floor
-    Figure {
-      feet: vec2(bays[storey] * layout.bay_width + side * 0.3, floor_y),
-      facing: -side,
-      size: 0.92 + side * 0.06,
-      stoop: 0.07 + sin(scene.time * 0.9 + F32(index) * 2) * 0.07,
-      crouch: 1,
-      opacity: smoothstep(0.3, 0.9, floor_y - scene.level),
-      dress: dress(fract(F32(index) * 0.287)),
+  List.filled_by(2 * first_bays.size, index => seated(index, floor(stays(index / 2, scene)), scene))
+}
+
+// The next pair slowly come out of the gallery's shade before their stay begins, and the last go
+// back into it afterward. So the friends change with nobody missing, and without a leap.
+pub fn passing(scene: Scene) -> List<Figure> {
+  claim if 0 <= scene.level <= layout.ground {
+    every friend in result {
+      if scene.level >= friend.feet.y - 0.25 { friend.opacity == 0 }
     }
-  })
+  }
+
+  var friends = List<Figure>()
+  for index in 0..2 * first_bays.size {
+    so_far = stays(index / 2, scene)
+    change = round(so_far)
+    friend = seated(index, if so_far < change { change } else { change - 1 }, scene)
+    presence = smoothstep(fading_years, 0, abs(so_far - change) * stay_years)
+    if presence > 0 and friend.opacity > 0 {
+      friends.push(Figure { ..friend, opacity: friend.opacity * presence })
+    }
+  }
+
+  friends
+}
+
+// How many pairs have had their stay in a gallery. The galleries change at different times.
+fn stays(storey: Int, scene: Scene) -> F32 {
+  scene.years / stay_years + 0.1 + F32(storey * 2 % 7) / 14
+}
+
+// Each gallery has two seats, and `pair` counts those who had them before.
+fn seated(index: Int, pair: F32, scene: Scene) -> Figure {
+  (storey, side) = (index / 2, F32(index % 2 * 2 - 1))
+  floor_y = layout.lowest_ledge + F32(storey) * layout.storey_height + layout.gallery_floor
+  Figure {
+    feet: vec2(bay_of(storey, pair) * layout.bay_width + side * 0.3, floor_y),
+    facing: -side,
+    size: 0.92 + side * 0.06,
+    stoop: 0.07 + sin(scene.time * 0.9 + F32(index) * 2) * 0.07,
+    crouch: 1,
+    opacity: smoothstep(0.3, 0.9, floor_y - scene.level),
+    dress: dress(fract(F32(index) * 0.287 + pair * 0.271)),
+  }
+}
+
+// Each pair sits across the middle from the last, so the two never share a bay.
+fn bay_of(storey: Int, pair: F32) -> F32 {
+  first = first_bays[storey]
+  if pair == 0 { return first }
+  distance = 1 + floor(hash(pair, F32(storey)) * (2 + F32(storey) * 1.5))
+  if (first > 0) == (modulo(pair, 2) == 0) { distance } else { -distance }
 }
 
 pub fn draw(edit pass: RenderPass, figures: [Figure], scene: Scene) {
