@@ -411,8 +411,13 @@ test "every carving's likenesses live on in the picture, and the moon and stars 
 
   tab.visit("/?seed=7&day=14730")
   wait(300ms)
-  expect likenesses_seen(tab, World(7, 14_730), :stars) == 1
-  expect brightness(color(tab, 7.6, 35.6)) > 220 and is_color_of(:stars, color(tab, 6.5, 35.6))
+
+  // That's the five stars. The moon is hollow in the middle, and is found by its back.
+  expect likenesses_seen(tab, World(7, 14_730), :stars) == 5
+  expect brightness(color(tab, 7.6, 35.6)) > 220
+
+  // No star is left beside the moon, or in its hollow.
+  expect not [5.4, 6.5, 8.5, 9.0, 10.5, 11.6].any(x => is_color_of(:stars, color(tab, x, 35.6)))
 }
 
 // How many of 400 pixels on the stone of the lower stairs are green.

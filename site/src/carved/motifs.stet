@@ -40,13 +40,26 @@ pub fn carve(carving: Carving, at: Vec2) -> Relief {
   }
 }
 
+// How far along their motif the moon and each star lie, and how far each reaches. The first star is
+// in the moon's hollow.
+pub data Luminary { x: F32, radius: F32 }
+
+pub const moon = Luminary { x: 0, radius: 0.97 }
+pub const stars = [
+  Luminary { x: 0.42, radius: 0.46 },
+  Luminary { x: -1.78, radius: 0.7 },
+  Luminary { x: 1.78, radius: 0.7 },
+  Luminary { x: -2.8, radius: 0.33 },
+  Luminary { x: 2.8, radius: 0.33 },
+]
+
 fn moon_and_stars(at: Vec2) -> Relief {
   var stone = Relief {}
-  stone.lay(max(disc(at, origin, 0.97), -disc(at, vec2(0.36, 0), 0.8)), ivory)
+  stone.lay(max(disc(at, origin, moon.radius), -disc(at, vec2(0.36, 0), 0.8)), ivory)
   stone.engrave(disc(at, vec2(0.17, 0), 0.88))
-  lay_star(edit stone, at - vec2(0.42, 0), 0.46)
-  lay_star(edit stone, vec2(abs(at.x) - 1.78, at.y), 0.7)
-  lay_star(edit stone, vec2(abs(at.x) - 2.8, at.y), 0.33)
+  lay_star(edit stone, at - vec2(stars[0].x, 0), stars[0].radius)
+  lay_star(edit stone, vec2(abs(at.x) - stars[2].x, at.y), stars[2].radius)
+  lay_star(edit stone, vec2(abs(at.x) - stars[4].x, at.y), stars[4].radius)
   stone
 }
 

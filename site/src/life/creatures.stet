@@ -17,7 +17,7 @@ pub const waking_seconds: F32 = 7
 data Nature { count: Size, size: F32, wingbeat: F32 = 0 }
 
 table nature(carving: Carving) -> Nature {
-  :stars       => Nature { count: 1, size: 1.1 }
+  :stars       => Nature { count: 6, size: 1.1 }
   :turtles     => Nature { count: 3, size: 0.55 }
   :fish        => Nature { count: 9, size: 0.36 }
   :lotuses     => Nature { count: 4, size: 0.36 }
@@ -28,7 +28,30 @@ table nature(carving: Carving) -> Nature {
 
 pub fn swims(carving: Carving) -> Bool { carving is :fish | :turtles }
 
-pub data Creature { quad: Quad, opacity: F32 }
+// Where the moon and then each star settles. Even a narrow window shows this much of the sky.
+const night_sky = [
+  vec2(8.5, 35.6), vec2(3, 33.4), vec2(-5, 37.5), vec2(19, 37.5), vec2(-17, 35.7), vec2(-11, 34.2),
+]
+
+// The stretch of a motif that one creature shows, in the motif's own measure. Nothing is shown
+// within `hollow` of the first star.
+data Part { middle: F32 = 0, reach: F32, hollow: F32 = 0 }
+
+// The moon and stars are carved as one picture, but each goes its own way.
+fn part_of(carving: Carving, index: Int) -> Part {
+  if carving != :stars { return Part { reach: motifs.width(carving) / 2 } }
+  if index == 0 {
+    return Part { reach: motifs.moon.radius + 0.03, hollow: motifs.stars[0].radius + 0.1 }
+  }
+
+  star = motifs.stars[index - 1]
+  Part { middle: star.x, reach: star.radius }
+}
+
+// A star is cut out as a square, which leaves the horns of the moon behind.
+fn Part.height(self) -> F32 { min(@reach, 1) }
+
+pub data Creature { quad: Quad, part: Part, opacity: F32 }
 
 // `awake` is how many seconds ago they left the wall.
 pub fn of(carving: Carving, awake: F32, scene: Scene) -> List<Creature> {
@@ -42,19 +65,21 @@ pub fn of(carving: Carving, awake: F32, scene: Scene) -> List<Creature> {
   time = if carving == :cranes { awake } else { scene.time }
   List.filled_by(kind.count, index => {
     start = carved[index % carved.size]
-    here = roam(carving, F32(index), time, scene.level)
-    ahead = roam(carving, F32(index), time + 0.1, scene.level)
+    here = roam(carving, index, time, scene.level)
+    ahead = roam(carving, index, time + 0.1, scene.level)
     course = if carving is :stars | :lotuses { start.across } else { ahead - here }
     heading =
       start.across.normalize_or_zero().mix(course.normalize_or_zero(), freedom).normalize_or_zero()
     size = mix(start.down.length(), kind.size, off_wall)
     wings = 0.72 + 0.28 * cos(kind.wingbeat * (scene.time + F32(index) * 0.3))
+    part = part_of(carving, index)
     Creature {
       quad: Quad {
-        center: start.center.mix(here, freedom),
-        across: heading * (size * motifs.width(carving) / 2),
-        down: heading.perpendicular() * (size * wings),
+        center: (start.center + heading * (size * part.middle)).mix(here, freedom),
+        across: heading * (size * part.reach),
+        down: heading.perpendicular() * (size * wings * part.height()),
       },
+      part,
       opacity: smoothstep(0, 1.5, awake) * presence(carving, here, freedom, scene) * (1 - fading),
     }
   })
@@ -85,11 +110,12 @@ fn giving_way(off_wall: F32, scene: Scene) -> F32 {
 
 // They keep clear of the waterline, where a carving may be whole. Only the lotuses float on it, by
 // the stairs.
-fn roam(carving: Carving, index: F32, time: F32, level: F32) -> Vec2 {
+fn roam(carving: Carving, number: Int, time: F32, level: F32) -> Vec2 {
+  index = F32(number)
   (luck, side) = (hash(index, F32(Int(carving))), modulo(index, 2) * 2 - 1)
   phase = time * (0.7 + luck * 0.6) + luck * 400
   match carving {
-    :stars => vec2(8.5, 35.6)
+    :stars => night_sky[number]
     :turtles => swim(phase * 0.05, luck, level)
     :fish => swim(phase * 0.13, luck, level)
     :lotuses => vec2(side * (half_width(level) - 0.7 - index * 0.3) + sin(phase * 0.4) * 0.1, level)
@@ -114,7 +140,7 @@ fn swim(phase: F32, luck: F32, level: F32) -> Vec2 {
 }
 
 pub fn draw(edit pass: RenderPass, frieze: Frieze, awake: F32, scene: Scene) {
-  painted = frieze.painted
+  (painted, width) = (frieze.painted, motifs.width(frieze.carving))
   light = if frieze.carving == :stars { white } else { scene.well_light(1) }
 
   // A floating lotus leaves its lower half to the water, as a carved one does.
@@ -124,7 +150,13 @@ pub fn draw(edit pass: RenderPass, frieze: Frieze, awake: F32, scene: Scene) {
     :premultiplied,
     creature => creature.quad,
     (pixel, creature) => {
-      body = pixel.sample(painted, vec2(pixel.uv.x, 1 - abs(pixel.uv.y * 2 - 1)))
+      part = creature.part
+      at = vec2(
+        part.middle + (pixel.uv.x * 2 - 1) * part.reach,
+        abs(pixel.uv.y * 2 - 1) * part.height(),
+      )
+      body = pixel.sample(painted, vec2(at.x / width + 0.5, 1 - at.y))
+        * step(part.hollow, (at - vec2(motifs.stars[0].x, 0)).length())
       body * light.opaque() * (creature.opacity * step(lowest, pixel.position_2d().y))
     },
   )

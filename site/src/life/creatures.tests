@@ -100,3 +100,16 @@ test "whenever it wakes, no creature is seen to leap in its first three minutes"
     expect longest_leap(carving, F32(woke_at) + awake, awake) < 0.5
   }
 }
+
+test "the moon and its five stars are far apart, and no three are in a row" {
+  scene = Scene { time: 0, pixel: 0.1, level: 13, years: 0, weather: Weather { night: 1 } }
+  places = of(:stars, waking_seconds, scene).map(one => one.quad.center)
+  expect places.size == 6 and places.all(at => abs(at.x) < 22 and 33 < at.y < 38)
+  for index, one in places {
+    for earlier, other in places[..index] {
+      expect (one - other).length() > 5
+      along = (other - one).normalize_or_zero()
+      expect places[..earlier].all(third => abs(along.cross(third - one)) > 0.4)
+    }
+  }
+}
