@@ -3,9 +3,10 @@
 import shading { mix }
 import ./layout { ledge_of, meters }
 import ./rules/calendar { Day }
-import ./rules/carvings { Carving }
+import ./rules/carvings { Carving, Level }
 import ./rules/chronicle { Chronicle }
-import ./rules/history { History }
+import ./rules/climate { Climate }
+import ./rules/history { History, Planting, falls_on, later_showers_change_nothing, well_on }
 import ./rules/well { Well }
 import ./watermarks { Watermarks }
 
@@ -37,6 +38,10 @@ pub type Timeline {
 }
   // While time rests at a carving, that carving is whole and the days stand still.
   claim if @honored is some(carving) { @whole() == carving and @rest > 0 and @speed == 0 }
+  // However it was come to, the day that's shown is as it would be had nobody ever gone back.
+  claim @well.day <= @history.present and @well.climate == Climate(@history.seed)
+  claim identical(@well, well_on(@history.seed, @history.showers, @well.day))
+  claim @chronicle.tells(@history.seed, @history.showers, @history.present)
 
 // The days before `day` pass at once.
 pub fn Timeline.new(seed: u32, day: Day) -> Timeline {
@@ -47,10 +52,20 @@ pub fn Timeline.new(seed: u32, day: Day) -> Timeline {
 
 // Opens a well at its present.
 pub fn Timeline.resume(take history: History) -> Timeline {
-  start = Well(history.seed)
-  var timeline = Timeline { history, chronicle: Chronicle(start), well: start }
-  while timeline.is_past() { timeline.pass_day() }
-  timeline
+  claim identical(result.history, old history) and not result.is_past() and result.pace == :flowing
+
+  var aging = Well(history.seed), marks = Watermarks(), years = Chronicle(aging)
+  while aging.day < history.present {
+    invariant aging.day <= history.present and aging.climate == Climate(history.seed)
+    invariant identical(aging, well_on(history.seed, history.showers, aging.day))
+    invariant years.tells(history.seed, history.showers, aging.day)
+
+    aging.pass_day(history.has_shower(aging.day))
+    marks.note(aging)
+    years.note(aging)
+  }
+
+  Timeline { history, chronicle: years, well: aging, marks }
 }
 
 // ## What the viewer can do
@@ -85,6 +100,10 @@ pub fn Timeline.wait_for(edit self, carving: Carving) {
 pub fn Timeline.go_to(edit self, day: Day) {
   require well.first_day <= day <= @history.present
 
+  claim @well.day == day and @fraction == 0 and @pace == :paused
+  claim @awaited is none and @honored is none and @rest == 0
+  claim identical(@history, old @history) and identical(@chronicle, old @chronicle)
+
   (@pace, @awaited, @speed, @fraction) = (:paused, none, 0, 0)
   @end_rest()
   if day < @well.day { (@well, @marks) = (Well(@history.seed), Watermarks()) }
@@ -99,14 +118,38 @@ pub fn Timeline.call_shower(edit self) -> Bool {
   // It neither cuts a rest short nor ends a wait.
   claim identical(self, Timeline { ..old self, history: @history, pace: @pace })
 
+  // A day once lived keeps its rain and its trees.
+  claim if not result { identical(self, old self) }
+  claim @history.plantings == old @history.plantings and @history.present == old @history.present
+  claim every day in 0..@history.present {
+    falls_on(@history.showers, day) == falls_on(old @history.showers, day)
+  }
+
   if @is_past() or @well.climate.is_drought(@well.day) { return false }
+  spec before = @history
   @history.call_shower()
+  prove every day in 0..=@well.day {
+    identical(
+      well_on(before.seed, before.showers, day),
+      well_on(before.seed, @history.showers, day),
+    )
+  } by {
+    later_showers_change_nothing(before.seed, before.showers, @history.showers, day)
+  }
+
   if @pace == :paused { @pace = :flowing }
   true
 }
 
 // The place is in millimeters. Returns false in the past, or if there's no room.
-pub fn Timeline.plant(edit self, x: Int, y: Int) -> Bool { not @is_past() and @history.plant(x, y) }
+pub fn Timeline.plant(edit self, x: Int, y: Int) -> Bool {
+  claim result == (not @is_past() and old @history.plantings.size < 18)
+  claim @history.plantings
+    == old @history.plantings + if result { [Planting { day: @well.day, x, y }] } else { [] }
+  claim @history.showers == old @history.showers
+
+  not @is_past() and @history.plant(x, y)
+}
 
 // ## The moment that's shown
 
@@ -123,7 +166,17 @@ pub fn Timeline.level(self) -> F32 {
     (result - today - (tomorrow - today) * @fraction).abs() <= 0.001
   }
 
-  mix(meters(@well.level), meters(@well.next_level()), @fraction)
+  between(@well.level, @well.next_level(), @fraction)
+}
+
+// This is apart from the timeline, whose other claims would only slow its proof.
+fn between(from: Level, to: Level, share: F32) -> F32 {
+  claim if share == 0 { result == F32(from) / 1000 }
+  claim if 0 <= share <= 1 {
+    (result - F32(from) / 1000 - (F32(to) / 1000 - F32(from) / 1000) * share).abs() <= 0.001
+  }
+
+  mix(meters(from), meters(to), share)
 }
 
 pub fn Timeline.rain(self) -> Int { @well.climate.rain_on(@well.day, @has_shower()) }
@@ -164,6 +217,11 @@ pub fn Timeline.advance(edit self, seconds: F32) {
     }
   }
 
+  // The passing days take back no shower or tree, and the present only moves on.
+  claim @history.showers == old @history.showers and @history.plantings == old @history.plantings
+  claim @history.seed == old @history.seed
+    and @history.present == max(old @history.present, @well.day)
+
   // Nothing then moves until the rest has been used up.
   claim if old @rest > seconds {
     identical(self, Timeline { ..old self, rest: old @rest - seconds })
@@ -189,6 +247,8 @@ pub fn Timeline.advance(edit self, seconds: F32) {
 
   var unspent = seconds
   while @speed > 0 {
+    invariant @history.present == max(old @history.present, @well.day)
+
     rate = @slowed_speed()
     if @fraction + rate * unspent < 1 {
       @fraction += rate * unspent
@@ -250,8 +310,11 @@ fn Timeline.pass_day(edit self) {
 
   @well.pass_day(@has_shower())
   @marks.note(@well)
-  @history.reach(@well.day)
-  @chronicle.note(@well)
+  if @well.day > @history.present {
+    @history.reach(@well.day)
+    @chronicle.note(@well)
+  }
+
   @fraction = 0
 }
 

@@ -1,5 +1,4 @@
 import ./rules/chronicle { Monsoon }
-import ./rules/climate { Climate }
 
 fn run_for(edit timeline: Timeline, seconds: Int) {
   for _ in 0..seconds * 10 { timeline.advance(0.1) }

@@ -45,6 +45,7 @@ pub fn carve(carving: Carving, at: Vec2) -> Relief {
 pub data Luminary { x: F32, radius: F32 }
 
 pub const moon = Luminary { x: 0, radius: 0.97 }
+
 pub const stars = [
   Luminary { x: 0.42, radius: 0.46 },
   Luminary { x: -1.78, radius: 0.7 },
