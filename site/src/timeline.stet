@@ -134,6 +134,7 @@ pub fn Timeline.call_shower(edit self) -> Bool {
       well_on(before.seed, @history.showers, day),
     )
   } by {
+    // The new shower falls on no earlier day, so none of them has other water.
     later_showers_change_nothing(before.seed, before.showers, @history.showers, day)
   }
 
