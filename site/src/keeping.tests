@@ -109,6 +109,7 @@ test "a visit that's kept is the well that a reload returns to, until another is
   tab.press("?")
   tab.click("Keep this well")
   expect tab.count(css("dialog")) == 0 and tab.address() == "/" and is_paused(tab)
+  expect tab.is_visible("This well is now kept.")
   tab.press("c")
   years = [1, 2, 3, 4, 5].map(year => entry_for(tab, year))
   expect years[1].contains("You called the rain") and years[4].contains("You planted 1 tree")
@@ -218,4 +219,15 @@ test "a tab mends an earlier tab's last save, and never writes over a later tab 
   tab.store(:local, key, later, is_heard: false)
   tab.press("t")
   expect tab.stored(:local, key) == later and tab.is_visible(displaced)
+}
+
+test "a visit that can't be saved isn't said to be kept, and keeps its address" {
+  set_time_limit(20m)
+  tab = open_undrawn()
+  tab.set_storage_full(true)
+  tab.visit("/?seed=7&day=400")
+  tab.press("?")
+  tab.click("Keep this well")
+  expect tab.is_visible("This browser can't keep the well.")
+  expect not tab.is_visible("This well is now kept.") and tab.address() == "/?seed=7&day=400"
 }

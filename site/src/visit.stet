@@ -121,9 +121,12 @@ pub fn call_rain() {
   }
 }
 
-pub fn keep_well() { keeping.take_up(@world.timeline.history) }
+pub fn keep_well() {
+  keeping.take_up(@world.timeline.history)
+  if keeping.kept_well() == @world.timeline.history { toasts.show("This well is now kept.") }
+}
 
 pub fn find_another_well() {
   @world = World(random_seed(), 0)
-  keep_well()
+  keeping.take_up(@world.timeline.history)
 }
