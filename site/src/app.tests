@@ -1,5 +1,6 @@
 import test_tabs { BrowserTab, TestColor, becomes_true, css, open_tab, wait }
 import ./life/creatures
+import ./life/figures
 import ./looking {
   almanac, bright_lines, brightness, carving_names, color, difference, drag, expect_whole_for,
   is_leaf, is_sandstone, is_vivid, open_well, row, skip, touch,
@@ -364,6 +365,15 @@ test "a neighbour comes down and stoops at the water, and friends sit in a dry g
 
   skip(tab, 3s)
   expect row(tab, edge - 0.4, level + 0.7, 8).count(is_vivid) > 0
+}
+
+test "the next friends are in the top gallery before the first have left it" {
+  set_time_limit(20m)
+  tab = open_well("/?seed=7&day=1475")
+  coming = figures.passing(World(7, 1475).scene(410)).last() else panic("nobody is coming")
+  expect coming.feet.y > 22 and coming.feet.x > 0
+  expect row(tab, F64(coming.feet.x) - 1.0, 22.3, 14).count(is_vivid) > 0
+  expect row(tab, -13.3, 22.3, 14).count(is_vivid) > 0
 }
 
 test "living fish swim where they should, once the carved ones have been whole" {

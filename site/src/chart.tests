@@ -112,3 +112,20 @@ test "on a phone, a finger can choose year 574 of 601" {
   tab.tap("The year after")
   expect tab.texts(css(".chosen h3")) == ["Year 574"]
 }
+
+test "in a well of over a thousand years, the keys go from one thousand bars to the next" {
+  set_time_limit(20m)
+  tab = open_undrawn()
+  tab.store(
+    :local,
+    "well",
+    `{"turn":1,"history":{"seed":7,"present":360400,"showers":[],"plantings":[]}}`,
+  )
+  tab.visit("/")
+  tab.press("c")
+  expect tab.is_visible("Well number 7 · 1,002 years")
+    and tab.texts(role(:option)) == ["1001", "1002"]
+  for _ in 0..2 { tab.press("left") }
+  expect tab.count(role(:option)) == 1000 and tab.texts(css("[aria-selected=true]")) == ["1000"]
+  expect tab.bounding_box(css(".years")).overlaps(tab.bounding_box(css("#year-999")))
+}
