@@ -46,7 +46,7 @@ h1, .almanac h2 { margin: 0; font-weight: 400; }
 /* Toasts serve as the picture's captions. */
 .toasts { --toasts-inset: 0.75rem 0 auto 0; margin-inline: auto; width: max-content; max-width: calc(100vw - 16rem); }
 .toast { border: none; background: #1c1310c8; color: #ffe9c2; font-size: 1.15rem; font-style: italic; }
-main:has(.chronicle) .toast { visibility: hidden; } /* They would lie over its chart. */
+main:has(dialog) .toast { visibility: hidden; } /* They would lie over its words. */
 
 /* A small window has smaller words, and only the latest caption, to leave room for the carvings. */
 @media (max-width: 760px), (max-height: 520px) {

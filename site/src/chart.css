@@ -42,7 +42,7 @@ ul { padding: 0; list-style: none; }
 .overview svg { display: block; width: 100%; height: 100%; border-radius: 0.3rem; background: #0004; }
 .overview path { fill: var(--deep); }
 .overview path:not(.ordinary) { stroke: var(--light); stroke-width: 1.5px; vector-effect: non-scaling-stroke; }
-.overview input { appearance: none; position: absolute; inset: 0 -0.6rem; width: calc(100% + 1.2rem); max-width: none; height: 100%; margin: 0; padding: 0; background: none; cursor: pointer; touch-action: none; }
+.overview input { appearance: none; position: absolute; inset: 0 -0.6rem; width: calc(100% + 1.2rem); max-width: none; height: 100%; margin: 0; padding: 0; border-radius: 0; background: none; cursor: pointer; touch-action: none; }
 .overview input::-webkit-slider-runnable-track { height: 100%; background: none; }
 .overview input::-moz-range-track { background: none; }
 .overview input::-webkit-slider-thumb { appearance: none; width: 1.2rem; height: 2.75rem; margin: 0; border: 2px solid #e0a458; border-radius: 0.4rem; background: #e0a45840; box-shadow: none; }

@@ -89,6 +89,7 @@ pub view Almanac() {
   live year = year_of(visit.world.timeline.well.day) + 1
   live season = Text(seasons.name(visit.world.timeline.well))
   live depth = visit.world.timeline.level().to_fixed(1)
+  live is_past = visit.world.timeline.is_past()
   live pace: Pace? = if visit.world.timeline.awaited is none {
     visit.world.timeline.pace
   } else {
@@ -96,7 +97,7 @@ pub view Almanac() {
   }
 
   <section class="almanac" aria-label="Time">
-    if visit.world.timeline.is_past() {
+    if @is_past {
       <div class="past">
         <span role="status">"This is the past."</span>
         <button on.click={visit.return_to_present()}>"Return to the present"</button>

@@ -199,7 +199,9 @@ test "a tab that has lost the well can take it back, and then the other is the v
   first.visit("/")
   second.visit("/")
   first.press("t")
+  expect first.is_visible(displaced)
   first.press("?")
+  expect not first.is_visible(displaced)  // It would cover the help.
   first.click("Keep this well")
   first.click("Replace it")
   wait(1s)
