@@ -118,6 +118,11 @@ pub fn Timeline.call_shower(edit self) -> Bool {
   // It neither cuts a rest short nor ends a wait.
   claim identical(self, Timeline { ..old self, history: @history, pace: @pace })
 
+  // It rains for twelve days from today.
+  claim if result {
+    every day in @well.day..@well.day + 12 { falls_on(@history.showers, day) }
+  }
+
   // A day once lived keeps its rain and its trees.
   claim if not result { identical(self, old self) }
   claim @history.plantings == old @history.plantings and @history.present == old @history.present
@@ -147,7 +152,7 @@ pub fn Timeline.plant(edit self, x: Int, y: Int) -> Bool {
   claim result == (not @is_past() and old @history.plantings.size < 18)
   claim @history.plantings
     == old @history.plantings + if result { [Planting { day: @well.day, x, y }] } else { [] }
-  claim @history.showers == old @history.showers
+  claim @history.showers == old @history.showers and @history.present == old @history.present
 
   not @is_past() and @history.plant(x, y)
 }
