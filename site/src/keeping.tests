@@ -1,5 +1,6 @@
 import test_tabs { BrowserTab, becomes_true, css, role, wait }
 import ./looking { almanac, entry, entry_for, go_back, is_paused, open_undrawn }
+import ./rules/history { Shower }
 
 with test_tabs
 
@@ -23,7 +24,7 @@ test "a new well is kept, and a reload loses no shower or tree, and returns to i
 
   // These are saved at once, and the days within a second.
   tab.press("r")
-  expect kept_in(tab).showers == [150]
+  expect kept_in(tab).showers == [Shower { day: 150, length: 30 }]
   tab.press("t")
   expect kept_in(tab).plantings.size == 1
   tab.press("4")
@@ -111,16 +112,16 @@ test "a visit that's kept is the well that a reload returns to, until another is
   expect tab.count(css("dialog")) == 0 and tab.address() == "/" and is_paused(tab)
   expect tab.is_visible("This well is now kept.")
   tab.press("c")
-  years = [1, 2, 3, 4, 5].map(year => entry_for(tab, year))
-  expect years[1].contains("You called the rain") and years[4].contains("You planted 1 tree")
+  years = [1, 2, 3, 4].map(year => entry_for(tab, year))
+  expect years[1].contains("You called the rain") and years[3].contains("You planted 1 tree")
   tab.press("escape")
 
   go_back(tab, 2)
   tab.reload()
-  expect almanac(tab) == ["Year 5", "Harvest · 16.8 m of water"] and kept_in(tab).present == 1725
+  expect almanac(tab) == ["Year 4", "Harvest · 16.8 m of water"] and kept_in(tab).present == 1373
   expect tab.attribute("Flow", "aria-pressed") == "true"
   tab.press("c")
-  expect [1, 2, 3, 4, 5].map(year => entry_for(tab, year)) == years
+  expect [1, 2, 3, 4].map(year => entry_for(tab, year)) == years
 
   tab.visit("/?seed=1&day=13560")
   for deed in ["r", "t", "?"] { tab.press(deed) }
@@ -130,7 +131,8 @@ test "a visit that's kept is the well that a reload returns to, until another is
   tab.visit("/")
   tab.press("?")
   expect tab.is_visible("Well number 7") and not tab.is_visible("Keep this well")
-  expect kept_in(tab).showers == [400] and kept_in(tab).plantings.size == 1
+  expect kept_in(tab).showers == [Shower { day: 400, length: 30 }]
+  expect kept_in(tab).plantings.size == 1
 
   tab.visit("/?seed=1&day=13560")
   tab.press("?")

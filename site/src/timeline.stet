@@ -118,9 +118,9 @@ pub fn Timeline.call_shower(edit self) -> Bool {
   // It neither cuts a rest short nor ends a wait.
   claim identical(self, Timeline { ..old self, history: @history, pace: @pace })
 
-  // It rains for twelve days from today.
+  // It rains for thirty days from today.
   claim if result {
-    every day in @well.day..@well.day + 12 { falls_on(@history.showers, day) }
+    every day in @well.day..@well.day + 30 { falls_on(@history.showers, day) }
   }
 
   // A day once lived keeps its rain and its trees.

@@ -91,12 +91,74 @@ test "the pace makes no difference to the well" (paces: List<Pace>) {
   expect timeline.well == Timeline(5, timeline.well.day).well
 }
 
-test "a shower ends a pause, and falls for twelve days" {
+test "a shower ends a pause, and falls for thirty days" {
   var timeline = Timeline(1, 400)
   timeline.set_pace(:paused)
   expect timeline.call_shower()
-  while timeline.well.day < 420 { timeline.advance(0.1) }
-  expect timeline.well.soil.count(rain => rain == 170) == 12
+  while timeline.well.day < 440 { timeline.advance(0.1) }
+  expect wet_days(edit timeline, 360, 440) == List.filled_by(30, n => (400 + n, 170))
+}
+
+// Goes back over these days, and lists those on which it rained, with their rain.
+fn wet_days(edit timeline: Timeline, first: Day, last: Day) -> List<(Int, Int)> {
+  var wet = List<(Int, Int)>()
+  for day in first..=last {
+    timeline.go_to(day)
+    if timeline.rain() > 0 { wet.push((day, timeline.rain())) }
+  }
+
+  wet
+}
+
+test "a shower is still falling when its water arrives, and lifts the well by a storey" {
+  var timeline = Timeline(7, 400), levels = Map<Int, Int>()
+  expect timeline.call_shower()
+  for day in 400..=500 {
+    run_to(edit timeline, day)
+    levels[day] = timeline.well.level
+    expect timeline.rain() == if day <= 429 { 170 } else { 0 }
+    if day <= 454 { expect timeline.well.is_whole(:lotuses) == (day == 448) }
+    if day > 400 {
+      expect (levels[day] > levels[day - 1]) == (425 <= day <= 454)
+    }
+  }
+
+  expect [424, 425, 454].map(day => levels[day]) == [9981, 10_120, 13_982]
+}
+
+test "a call during a shower makes it last thirty days from then, and no heavier" {
+  var timeline = Timeline(7, 400)
+  expect timeline.call_shower()
+  run_to(edit timeline, 420)
+  expect timeline.call_shower()
+  run_to(edit timeline, 474)
+  expect timeline.well.level == 16_508
+  expect wet_days(edit timeline, 360, 474) == List.filled_by(50, n => (400 + n, 170))
+}
+
+test "a shower that runs into the next year is told only in the year of its call" {
+  var timeline = Timeline(7, 710)
+  expect timeline.call_shower()
+  run_to(edit timeline, 1080)
+  expect timeline.history.has_called_rain_in(1) and not timeline.history.has_called_rain_in(2)
+  year = copy timeline.chronicle.years[2]
+  expect [year.lowest, year.highest].map(level => meters(level).to_fixed(1)) == ["8.8", "16.7"]
+  expect year.whole_on[Int(Carving.lotuses)] == 760
+  expect wet_days(edit timeline, 700, 800) == List.filled_by(30, n => (710 + n, 170))
+}
+
+test "a shower stops where the drought begins, and the moon and stars still come" {
+  var timeline = Timeline(7, 6025)
+  expect timeline.call_shower() and timeline.rain() == 300
+  run_to(edit timeline, 6034)
+  expect timeline.rain() == 186
+  run_to(edit timeline, 6035)
+  expect not timeline.call_shower()
+
+  timeline.wait_for(:stars)
+  run_for(edit timeline, 120)
+  expect timeline.well.first_whole_on(:stars) == 6557
+  expect wet_days(edit timeline, 6035, 6557).is_empty()
 }
 
 test "no shower comes in the drought" {
@@ -199,25 +261,26 @@ test "a shower falls again on its own days, and time runs on through the present
   timeline.wait_for(:butterflies)
   run_for(edit timeline, 120)
   years = copy timeline.chronicle.years
-  expect timeline.well.day == 1725 and timeline.whole() == :butterflies
-  expect years[2].lowest == 6044 and years[2].whole_on[Int(Carving.turtles)] is none
+  expect timeline.well.day == 1373 and timeline.whole() == :butterflies
+  expect meters(years[2].lowest).to_fixed(1) == "7.0"
+    and years[2].whole_on[Int(Carving.turtles)] is none
 
   timeline.go_to(360)
   expect timeline.is_past() and not timeline.call_shower() and timeline.pace == :paused
   timeline.set_pace(:flowing)
   for day in 360..500 {
     run_to(edit timeline, day)
-    expect (timeline.rain() > 0) == (400 <= day <= 411)
+    expect (timeline.rain() > 0) == (400 <= day <= 429)
   }
 
   run_to(edit timeline, 720)
-  expect meters(timeline.well.level).to_fixed(1) == "11.3"
+  expect meters(timeline.well.level).to_fixed(1) == "12.9"
   timeline.set_pace(:hurrying)
-  run_to(edit timeline, 1725)
+  run_to(edit timeline, 1373)
   expect timeline.well.level == 16_800 and timeline.chronicle.years == years
 
   run_for(edit timeline, 10)
-  expect timeline.well.day > 1725 and not timeline.is_past() and timeline.call_shower()
+  expect timeline.well.day > 1373 and not timeline.is_past() and timeline.call_shower()
 }
 
 test "going to a day ends a wait or a rest, and stays there" {
@@ -240,7 +303,7 @@ fn Diary.reach(edit self, day: Int) {
   while @latest.day < day {
     @latest.pass_day(@days[@latest.day].is_showery)
     is_showery = List
-      .filled_by(11, ago => @latest.day - 1 - ago)
+      .filled_by(29, ago => @latest.day - 1 - ago)
       .any(other => @days.get(other)?.has_call == true)
     @days[@latest.day] = LivedDay { level: @latest.level, is_showery }
   }

@@ -45,9 +45,9 @@ test "the chronicle tells of a called shower, and of the water that it changed" 
   expect becomes_true(60s, () => is_paused(tab))
   tab.press("c")
   expect entry_for(tab, 2)
-    == "Year 2 | 8.1 to 13.6 m of water | You called the rain | No trees planted | Fish | Lotuses"
+    == "Year 2 | 10.0 to 15.4 m of water | You called the rain | No trees planted | Lotuses"
   expect entry_for(tab, 3)
-    == "Year 3 | 6.0 to 14.4 m of water | No rain called | No trees planted | Fish | Lotuses"
+    == "Year 3 | 7.0 to 15.2 m of water | No rain called | No trees planted | Fish | Lotuses"
 }
 
 test "before the present, the rain and planting are refused, and a tree waits for its day" {

@@ -3,7 +3,7 @@
 import ./calendar { Day, day_of_year, monsoon_start, year_of }
 import ./carvings { Carving, Level }
 import ./climate { Climate }
-import ./history { well_on }
+import ./history { Shower, well_on }
 import ./well { Well }
 
 pub type Monsoon = ordinary | failed | great_flood
@@ -28,7 +28,7 @@ pub fn Chronicle.new(well: Well) -> Chronicle {
 // Call this once after each new day.
 pub fn Chronicle.note(edit self, well: Well) {
   claim every seed: u32 {
-    every showers: List<Day> {
+    every showers: List<Shower> {
       if identical(well, well_on(seed, showers, well.day))
           and well.climate == Climate(seed)
           and (if well.day == 150 {
@@ -90,14 +90,14 @@ pub fn Chronicle.has_been_whole(self, carving: Carving) -> Bool {
 // ## What it means to tell exactly what happened
 
 // It has every year up to the present and no later one, and each is true of its days so far.
-pub spec fn Chronicle.tells(self, seed: u32, showers: [Day], present: Int) -> Bool {
+pub spec fn Chronicle.tells(self, seed: u32, showers: [Shower], present: Int) -> Bool {
   @years.size == present / 360 + 1 and every number in 0..@years.size {
     @years[number].first_day == max(number * 360, 150)
       and @years[number].tells(seed, showers, min(number * 360 + 359, present))
   }
 }
 
-spec fn Year.tells(self, seed: u32, showers: [Day], last_day: Int) -> Bool {
+spec fn Year.tells(self, seed: u32, showers: [Shower], last_day: Int) -> Bool {
   (every day in @first_day..=last_day { @lowest <= level_on(seed, showers, day) <= @highest })
     and (any day in @first_day..=last_day { level_on(seed, showers, day) == @lowest })
     and (any day in @first_day..=last_day { level_on(seed, showers, day) == @highest })
@@ -107,7 +107,9 @@ spec fn Year.tells(self, seed: u32, showers: [Day], last_day: Int) -> Bool {
     }
 }
 
-spec fn level_on(seed: u32, showers: [Day], day: Int) -> Int { well_on(seed, showers, day).level }
+spec fn level_on(seed: u32, showers: [Shower], day: Int) -> Int {
+  well_on(seed, showers, day).level
+}
 
 // What's known of a year's monsoon by one of its days.
 spec fn monsoon_by(weather: Climate, day: Int) -> Monsoon {
@@ -122,7 +124,7 @@ spec fn is_first_at(
   found: Day?,
   ledge: Int,
   seed: u32,
-  showers: [Day],
+  showers: [Shower],
   from: Int,
   to: Int,
 ) -> Bool {

@@ -1,13 +1,13 @@
-test "a shower falls for twelve days from each call, and two that overlap run together" {
+test "a shower falls for thirty days from each call, and two that overlap run together" {
   var history = History(7)
   for day in [400, 400, 405, 500] {
     history.reach(day)
     history.call_shower()
   }
 
-  expect history.showers == [400, 405, 500]
+  expect history.showers.map(shower => shower.day) == [400, 405, 500]
   for day in 0..600 {
-    expect history.has_shower(day) == (400 <= day <= 416 or 500 <= day <= 511)
+    expect history.has_shower(day) == (400 <= day <= 434 or 500 <= day <= 529)
   }
 }
 
