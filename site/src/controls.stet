@@ -158,7 +158,7 @@ view Help() {
   <dialog.Dialog aria-label="About this well" on.close={@shows_help = false}>
     <h2 tabindex="-1" autofocus>"Well number {@seed}"</h2>
     <p>
-      "The masons carved only half of everything, and left the rest to the water. Rain takes 24 days to sink to the well. The lowest carving needs a terrible drought, and the highest is whole once in a lifetime."
+      "The masons carved only half of everything, and left the rest to the water. Rain takes 24 days to sink to the well, and the rain that you call falls for thirty days. The lowest carving needs a terrible drought, and the highest is whole once in a lifetime."
     </p>
     <p>
       "Touch the sky to call the rain, the water to drop a pebble, a field to plant a tree, or a carving to wait for it. Drag, pinch or scroll to look closer, or use the arrow keys, + and −. To see it all again, press 0."

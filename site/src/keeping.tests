@@ -47,6 +47,25 @@ test "a new well is kept, and a reload loses no shower or tree, and returns to i
   expect entry(tab).contains("You called the rain | You planted 1 tree")
 }
 
+test "a well that was kept with a twelve-day shower keeps its past, and its next lasts thirty" {
+  set_time_limit(20m)
+  tab = open_undrawn()
+  tab.store(
+    :local,
+    key,
+    `{"turn":5,"history":{"seed":7,"present":1725,"showers":[400],"plantings":[]}}`,
+  )
+  tab.visit("/")
+  tab.press("r")
+  expect kept_in(tab).showers == [Shower { day: 400, length: 12 }, Shower { day: 1725, length: 30 }]
+
+  tab.reload()
+  expect almanac(tab) == ["Year 5", "Harvest · 16.8 m of water"] and tab.count(css(".toast")) == 0
+  tab.press("c")
+  expect entry_for(tab, 2)
+    == "Year 2 | 8.1 to 13.6 m of water | You called the rain | No trees planted | Fish | Lotuses"
+}
+
 test "a visit keeps nothing, and leaves the kept well alone" {
   set_time_limit(20m)
   tab = open_undrawn()

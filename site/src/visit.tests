@@ -50,6 +50,38 @@ test "the chronicle tells of a called shower, and of the water that it changed" 
     == "Year 3 | 7.0 to 15.2 m of water | No rain called | No trees planted | Fish | Lotuses"
 }
 
+test "the button, R and the sky each bring the thirty days of rain that the help tells of" {
+  set_time_limit(20m)
+  tab = open_well("/?seed=7", is_drawn: false)
+  tab.press("?")
+  expect tab.has_text(css("dialog"), "the rain that you call falls for thirty days")
+
+  for way in 0..3 {
+    tab.visit("/?seed=7&day=400")
+    match way {
+      0 => tab.click("Call the rain")
+      1 => tab.press("r")
+      else => touch(tab, 0.0, 34.0)
+    }
+
+    tab.click("Hurry")
+    expect becomes_true(10s, () => almanac(tab)[0] == "Year 3")
+    tab.press("c")
+    expect entry_for(tab, 2).starts_with("Year 2 | 10.0 to 15.4 m of water | You called the rain")
+  }
+}
+
+test "a cloud answers on the day before the drought, and none on its first day" {
+  set_time_limit(20m)
+  tab = open_undrawn()
+  tab.visit("/?seed=7&day=6034")
+  tab.press("r")
+  expect tab.count(css(".toast")) == 0
+  tab.visit("/?seed=7&day=6035")
+  tab.press("r")
+  expect tab.is_visible("No cloud answers. A drought is coming.")
+}
+
 test "before the present, the rain and planting are refused, and a tree waits for its day" {
   set_time_limit(20m)
   tab = open_well("/?seed=7&day=1000", is_drawn: false)
