@@ -32,3 +32,39 @@ Not tried: a real GPU or phone, Firefox or Safari.
 - **An address that's out of range opens another well or day without saying so.** `day=300000` opens day 216,000, a limit that README.md doesn't give. `seed=4294967296` opens a random well.
 - **A viewer who has zoomed in elsewhere can miss a carving's only rest,** as README.md says. The caption shows, and the chronicle can go back to it.
 - **After a click on the chronicle's "The year before",** the arrow keys, Page Up, Home and End choose no year. They work on the bars and the slider.
+
+## 2027-01-08, of 01190e1
+
+A second look, where the review above didn't go. I found three small bugs, all in what a click or a touch lands on, and no panic. The code hasn't changed, so the two bugs above are still open.
+
+**Tried,** on the built page in Chromium with a software GPU:
+
+- Double clicks and taps on nine buttons, in seven sizes of window. Two-finger taps, a cancelled touch, and drags onto and off a button.
+- The chronicle opened while a caption or a lasting notice is up, and many captions at once.
+- Ctrl, Alt and Meta with the page's keys, Caps Lock, and Escape and Enter in the question about replacing a well.
+- No GPU, a GPU lost behind the chronicle, storage that's blocked altogether, and a tab that's frozen while another takes the well.
+- Large browser text, and windows from 1 by 1 to 2000 by 20. Pictures of the same day with and without a planted tree.
+
+Not tried: a real GPU or phone, Firefox or Safari. I didn't check the water's figures again.
+
+### Bugs
+
+1. **On a phone that's on its side, a hidden notice keeps the chronicle's × from working.**
+   - Input: on a touch screen of 844 by 390, open `/`, and then open `/` in a second tab. In the first, leave the notice that it's now a visit, tap Chronicle, and tap its ×.
+   - Right: the chronicle closes. It fills the screen and a phone has no Escape, so its only other buttons that leave it go to another day.
+   - Seen: three taps, ten seconds apart, did nothing, and nothing shows why. Only about a ninth of the button, at its edge, still takes a touch. It's the same at 667 by 375 and 932 by 430. The notice that the kept well couldn't be read does it too, and so does the welcome caption, for its five seconds. An upright phone is fine.
+2. **A double click on a button that goes away also calls the rain, for good.**
+   - Input: at 1280 by 800, open `/?seed=7&day=1100`, pause, press C, and double-click the chronicle's ×. Or, on a touch screen of 390 by 800, go back a year and double-tap Return to the present.
+   - Right: the button does its own job, and the well stays paused, with no rain called. README.md says that Return to the present arrives paused, and the viewer meant no touch on the sky.
+   - Seen: time runs at Flow, a thirty-day shower begins, and the year says "You called the rain". A kept well saves it, and it can't be taken back. A caption's × does the same, and a double click beside the help, over a field, plants a tree.
+3. **A touch on a pavilion's dome plants a tree that can't be seen.**
+   - Input: at 1280 by 800, open `/?seed=7&day=1100`, pause, and click the middle dome at (640, 185), which is 29.2 m above the floor.
+   - Right: nothing is planted, as with the other stonework. README.md plants on "a field or the top meter of soil", and an earlier ticket called a tree "out of sight and for good" a fault.
+   - Seen: the chronicle says "You planted 1 tree", which is one of the eighteen. The picture is the same as without it, pixel for pixel, on that day and five years later. By the tenth year some of it shows.
+
+### For the owner to decide
+
+- **Without a GPU, the page still changes the kept well.** While it shows only "This page needs WebGPU.", a click near the top saved a shower, and T saved a tree.
+- **After Keep this well fails, the help stops warning that this is a visit.** With storage full, the page says once that it can't keep the well. The help then drops both its warning and the button, though nothing has been saved and the address is still the visit's.
+- **A caption outlasts going back.** Go to year 34's Cranes in well 7, and at once to year 3's first day. The cranes' caption stays for the rest of its seven seconds, over a well that has never shown them.
+- **A short, wide window can hide years and the slider too.** At 1366 by 500, `/?seed=7&day=12700` has years 1 to 3 off the chart's left edge, with no slider or scroll bar. The keys and "The year before" are still there.
