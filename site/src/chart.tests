@@ -1,9 +1,7 @@
 import test_tabs { css, role, wait }
-import ./looking { almanac, entry, entry_for, open_undrawn, visit_paused }
+import ./looking { almanac, entry, entry_for, open_undrawn, untouched, visit_paused }
 
 with test_tabs
-
-const untouched = "No rain called | No trees planted"
 
 test "the chronicle opens on the year that's shown, and tells of each of the 36 so far" {
   set_time_limit(20m)

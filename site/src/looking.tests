@@ -1,5 +1,5 @@
 // Helpers for the page's tests, which open a well and look at it.
-import test_tabs { BrowserTab, TestColor, css, open_blank_tab, wait }
+import test_tabs { BoundingBox, BrowserTab, TestColor, css, open_blank_tab, wait }
 
 // At this size, the whole picture has ten pixels to a meter.
 pub fn open_well(address: Str, is_drawn: Bool = true) -> BrowserTab {
@@ -127,3 +127,44 @@ pub fn go_back(tab: BrowserTab, year: Int, label: Str = "Go to its first day") {
 }
 
 pub fn is_paused(tab: BrowserTab) -> Bool { tab.attribute("Pause", "aria-pressed") == "true" }
+
+// Opens well 7 as the kept well, paused, with no showers or trees.
+pub fn open_kept(tab: BrowserTab, day: Int) {
+  tab.visit("/?seed=7")  // A tab that's keeping the well would write over it.
+  history = `{"seed":7,"showers":[],"plantings":[],"present":` + "{day}}"
+  tab.store(:local, "well", `{"turn":1,"history":` + history + "}")
+  visit_paused(tab, "/")
+}
+
+// A selector for the part of the page that's in front.
+pub fn front(tab: BrowserTab) -> Text {
+  ["dialog.confirm", "dialog"].first_where(layer => tab.count(css(layer)) > 0) else "html"
+}
+
+// Clicks or taps a point of the window, whatever is there.
+pub fn touch_window(tab: BrowserTab, at: (F64, F64), by_finger: Bool = false) {
+  layer = css(front(tab))
+  corner = tab.bounding_box(layer)
+  if by_finger {
+    tab.finger_down(layer, at.0 - corner.x, at.1 - corner.y)
+    tab.finger_up()
+  } else {
+    tab.point_at(layer, at.0 - corner.x, at.1 - corner.y)
+    tab.pointer_down()
+    tab.pointer_up()
+  }
+}
+
+pub fn middle(box: BoundingBox) -> (F64, F64) {
+  (box.x + box.width / 2.0, box.y + box.height / 2.0)
+}
+
+pub const untouched = "No rain called | No trees planted"
+
+// What the chronicle says that the viewer did in the year that's shown.
+pub fn deeds(tab: BrowserTab) -> Text {
+  tab.press("c")
+  told = tab.texts(css(".facts li:nth-last-child(-n + 2)")).join(" | ")
+  tab.press("escape")
+  told
+}
