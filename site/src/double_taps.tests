@@ -1,6 +1,7 @@
-import test_tabs { css, wait }
+import test_tabs { BrowserTab, css, wait }
 import ./looking {
-  almanac, deeds, go_back, is_paused, middle, open_undrawn, touch_window, untouched, visit_paused,
+  almanac, deeds, front, go_back, is_paused, middle, open_kept, open_undrawn, touch_window,
+  untouched, visit_paused,
 }
 
 with test_tabs
@@ -41,4 +42,114 @@ test "on a phone, a double tap on Return to the present arrives paused, and call
   for _ in 0..2 { touch_window(tab, button, by_finger: true) }
   expect almanac(tab) == ["Year 4", "Winter · 11.0 m of water"] and is_paused(tab)
   expect deeds(tab) == untouched
+}
+
+type Showing = past_and_caption | chronicle | help | question
+
+fn bring_up(tab: BrowserTab, showing: Showing) {
+  for key in ["escape", "escape", "1"] { tab.press(key) }
+  wait(600ms)
+  match showing {
+    :past_and_caption => {
+      if not tab.is_visible("This is the past.") {
+        for key in ["c", "home"] { tab.press(key) }
+        tab.press_in("Go to its first day", "enter")
+      }
+
+      tab.press("r")
+    }
+    :help | :question => tab.press("?")
+    :chronicle => tab.press("c")
+  }
+
+  if showing == :question { tab.press_in("Find another well", "enter") }
+}
+
+// The middle of each button that can be reached. With a dialog up, there's also the sky and the
+// rain's button, which are behind it.
+fn places_to_touch(tab: BrowserTab) -> List<(F64, F64)> {
+  window = tab.bounding_box(css("canvas"))
+  boxes = tab.bounding_boxes(css("{front(tab)} button, .almanac .row button:first-child"))
+  boxes.map(middle).filter(at => at.1 < window.height) + [(8.0, 8.0)]
+}
+
+fn all_that_shows(tab: BrowserTab) -> Text { tab.screen() + (tab.stored(:local, "well") else "") }
+
+test "wherever a click or tap takes a button away, a second one there changes nothing" {
+  set_time_limit(20m)
+  (width, height, by_finger) = each((1280, 800, false), (390, 800, true), (844, 390, true))
+  tab = open_undrawn(is_phone: by_finger)
+  tab.resize(width, height)
+  tab.set_frame_rate(1)
+  open_kept(tab, 1100)
+  for showing in Showing.all {
+    bring_up(tab, showing)
+    var closings = 0
+    for (x, y) in places_to_touch(tab) {
+      buttons = tab.count(css("button"))
+      touch_window(tab, (x, y), by_finger: by_finger)
+      if tab.count(css("button")) < buttons {
+        closings += 1
+        after_one = all_that_shows(tab)
+        touch_window(tab, (x + 3.0, y - 3.0), by_finger: by_finger)
+        expect all_that_shows(tab) == after_one
+      }
+
+      bring_up(tab, showing)
+    }
+
+    expect closings >= 2
+  }
+}
+
+test "only a touch in the same place within half a second of a closing is dropped" {
+  set_time_limit(20m)
+  by_finger = each(false, true)
+  tab = open_undrawn(is_phone: by_finger)
+  tab.visit("/?seed=7&day=1100")
+  for (delay, offset, is_dropped) in [
+    (0ms, 0.0, true),
+    (450ms, 25.0, true),
+    (550ms, 0.0, false),
+    (0ms, 35.0, false),
+  ] {
+    wait(600ms)
+    for key in ["1", "?"] { tab.press(key) }
+    touch_window(tab, (8.0, 8.0), by_finger: by_finger)
+    wait(delay)
+
+    // A third touch is no more meant than the second.
+    for _ in 0..2 { touch_window(tab, (8.0 + offset, 8.0), by_finger: by_finger) }
+    expect is_paused(tab) == is_dropped
+  }
+}
+
+test "a key, a drag or a pinch works straight after a closing, and so do two touches on a field" {
+  set_time_limit(20m)
+  tab = open_undrawn()
+  canvas = css("canvas")
+  field = (250.0, 215.0)
+  visit_paused(tab, "/?seed=7&day=1100")
+  for next in ["key", "drag", "pinch"] {
+    wait(600ms)
+    for key in ["f", "?"] { tab.press(key) }
+    touch_window(tab, field, by_finger: true)
+    if next == "key" {
+      tab.press("f")
+    } else {
+      tab.finger_down(canvas, field.0, field.1)
+      if next == "pinch" { tab.finger_down(canvas, 300.0, 215.0, finger: 2) }
+      tab.finger_move(canvas, 150.0, 215.0)
+      tab.finger_up()
+      if next == "pinch" { tab.finger_up(finger: 2) }
+    }
+
+    expect tab.attribute("Follow the water", "aria-pressed") == "false"
+    expect tab.is_enabled("Zoom out") == (next == "pinch") and deeds(tab) == untouched
+  }
+
+  tab.press("0")
+  wait(600ms)
+  for _ in 0..2 { touch_window(tab, field) }
+  expect deeds(tab) == "No rain called | You planted 2 trees"
 }
