@@ -9,6 +9,7 @@ import widgets/toasts
 import widgets/tooltips
 import ./camera { closest_scale }
 import ./controls
+import ./double_taps
 import ./painter { Painter }
 import ./visit
 
@@ -62,6 +63,9 @@ fn steer(key: KeyEvent) {
 view Page() {
   <main
     class="dark"
+    on.mount={double_taps.drop_stray_clicks(element)}
+    on.pointerdown={double_taps.press(event)}
+    on.pointerup={double_taps.lift(event)}
     on.keydown={
       controls.press(event)
       steer(event)
@@ -73,7 +77,7 @@ view Page() {
       on.mount={@screen = element}
       on.pointerdown={if event.button == 0 { @pointers.press(event) }}
       on.pointermove={if @pointers.move(event) is some(motion) { visit.move_camera(motion) }}
-      on.pointerup={if @pointers.lift(event) { visit.tap(event.x, event.y) }}
+      on.pointerup={if @pointers.lift(event) and not double_taps.is_stray(event) { visit.tap(event.x, event.y) }}
       on.pointercancel={@pointers.cancel(event)}
       on.wheel.prevent={visit.move_camera(gestures.wheel(event, always_zooms: true))}
     ></canvas>

@@ -1,4 +1,4 @@
-import test_tabs { BrowserTab, css, wait }
+import test_tabs { BrowserTab, css, role, wait }
 import ./looking {
   almanac, deeds, front, go_back, is_paused, middle, open_kept, open_undrawn, touch_window,
   untouched, visit_paused,
@@ -62,6 +62,7 @@ fn bring_up(tab: BrowserTab, showing: Showing) {
     :chronicle => tab.press("c")
   }
 
+  if showing == :help { tab.focus("Stay here") }  // A short window has to scroll to its buttons.
   if showing == :question { tab.press_in("Find another well", "enter") }
 }
 
@@ -72,6 +73,9 @@ fn places_to_touch(tab: BrowserTab) -> List<(F64, F64)> {
   boxes = tab.bounding_boxes(css("{front(tab)} button, .almanac .row button:first-child"))
   boxes.map(middle).filter(at => at.1 < window.height) + [(8.0, 8.0)]
 }
+
+// A year's carvings aren't counted, since they come and go with the year that's chosen.
+fn count_buttons(tab: BrowserTab) -> Int { tab.count(css("button:not(.days li button)")) }
 
 fn all_that_shows(tab: BrowserTab) -> Text { tab.screen() + (tab.stored(:local, "well") else "") }
 
@@ -86,16 +90,17 @@ test "wherever a click or tap takes a button away, a second one there changes no
     bring_up(tab, showing)
     var closings = 0
     for (x, y) in places_to_touch(tab) {
-      buttons = tab.count(css("button"))
+      before = count_buttons(tab)
       touch_window(tab, (x, y), by_finger: by_finger)
-      if tab.count(css("button")) < buttons {
+      after = count_buttons(tab)
+      if after < before {
         closings += 1
         after_one = all_that_shows(tab)
         touch_window(tab, (x + 3.0, y - 3.0), by_finger: by_finger)
         expect all_that_shows(tab) == after_one
       }
 
-      bring_up(tab, showing)
+      if after != before { bring_up(tab, showing) }
     }
 
     expect closings >= 2
@@ -124,10 +129,23 @@ test "only a touch in the same place within half a second of a closing is droppe
   }
 }
 
+test "a second press that begins within the half second does nothing, however long it's held" {
+  set_time_limit(20m)
+  tab = open_undrawn()
+  visit_paused(tab, "/?seed=7&day=1100")
+  tab.press("c")
+  tab.click("Close the chronicle")
+  wait(400ms)
+  tab.pointer_down()
+  wait(400ms)
+  tab.pointer_up()
+  expect is_paused(tab) and deeds(tab) == untouched
+}
+
 test "a key, a drag or a pinch works straight after a closing, and so do two touches on a field" {
   set_time_limit(20m)
   tab = open_undrawn()
-  canvas = css("canvas")
+  (canvas, follow) = (css("canvas"), role(:button, "Follow the water"))
   field = (250.0, 215.0)
   visit_paused(tab, "/?seed=7&day=1100")
   for next in ["key", "drag", "pinch"] {
@@ -135,7 +153,8 @@ test "a key, a drag or a pinch works straight after a closing, and so do two tou
     for key in ["f", "?"] { tab.press(key) }
     touch_window(tab, field, by_finger: true)
     if next == "key" {
-      tab.press("f")
+      touch_window(tab, field, by_finger: true)
+      tab.press_in(follow, "enter")
     } else {
       tab.finger_down(canvas, field.0, field.1)
       if next == "pinch" { tab.finger_down(canvas, 300.0, 215.0, finger: 2) }
@@ -144,7 +163,7 @@ test "a key, a drag or a pinch works straight after a closing, and so do two tou
       if next == "pinch" { tab.finger_up(finger: 2) }
     }
 
-    expect tab.attribute("Follow the water", "aria-pressed") == "false"
+    expect tab.attribute(follow, "aria-pressed") == "false"
     expect tab.is_enabled("Zoom out") == (next == "pinch") and deeds(tab) == untouched
   }
 
