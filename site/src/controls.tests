@@ -1,5 +1,5 @@
 import test_tabs { BoundingBox, BrowserTab, css, wait }
-import ./looking { go_back, open_phone, open_undrawn, open_well }
+import ./looking { go_back, middle, open_phone, open_undrawn, open_well, touch_window }
 
 with test_tabs
 
@@ -92,4 +92,28 @@ test "in any window, the help opens at its beginning" {
     expect tab.bounding_box(css("dialog h2")).y > tab.bounding_box(css("dialog")).y
     tab.press("escape")
   }
+}
+
+test "on a phone's side, the chronicle closes over a notice or the welcome, and the notice stays" {
+  set_time_limit(20m)
+  (tab, later) = (open_undrawn(is_phone: true), open_undrawn())
+  tab.visit("/")
+  wait(1500ms)
+  for told in [
+    "Touch the sky, the water, a field or a carving.",
+    "Another tab is keeping the well, so this one is now a visit.",
+  ] {
+    if told.starts_with("Another") { later.visit("/") }
+    for (width, height) in [(844, 390), (667, 375), (932, 430)] {
+      tab.resize(width, height)
+      tab.tap("Chronicle")
+      touch_window(tab, middle(tab.bounding_box("Close the chronicle")), by_finger: true)
+      expect tab.count(css("dialog")) == 0 and tab.is_visible(told)
+    }
+
+    wait(6s)
+  }
+
+  tab.tap("OK")
+  expect tab.count(css(".toast")) == 0
 }
