@@ -117,3 +117,39 @@ test "on a phone's side, the chronicle closes over a notice or the welcome, and 
   tab.tap("OK")
   expect tab.count(css(".toast")) == 0
 }
+
+// This fails if anything else would take a touch at the target's middle or along its top.
+fn expect_on_top(tab: BrowserTab, target: Str) {
+  box = tab.bounding_box(target)
+  for down in [4.0, box.height / 2.0] { tab.point_at(target, box.width / 2.0, down) }
+}
+
+test "in any window, notices take a touch only where they can be seen" {
+  set_time_limit(20m)
+  tab = open_undrawn()
+  tab.store(:local, "well", "nonsense")
+  tab.set_storage_full(true)
+  tab.visit("/")
+  expect tab.count(css(".toast")) == 2
+  for (key, targets) in [
+    ("c", [css(".chronicle h2"), "Close the chronicle", css(".years")]),
+    ("?", [css("dialog h2"), css("dialog h2 + p"), css("dialog h2 + p + p")]),
+  ] {
+    tab.press(key)
+    for (width, height) in windows {
+      tab.resize(width, height)
+      for target in targets { expect_on_top(tab, target) }
+    }
+
+    tab.press("escape")
+  }
+
+  // The picture shows above each notice, and beside the narrower one.
+  tab.resize(1280, 800)
+  for notice in tab.bounding_boxes(css(".toast")) {
+    tab.point_at(css("canvas"), middle(notice).0, notice.y - 3.0)
+    tab.point_at(css("canvas"), notice.x - 3.0, middle(notice).1)
+  }
+
+  expect_on_top(tab, css(".toast:first-child"))
+}
