@@ -43,9 +43,9 @@ h1, .almanac h2 { margin: 0; font-weight: 400; }
 .zoom { position: fixed; top: 0; right: 0; width: 9rem; height: 3.2rem; pointer-events: none; opacity: 0.75; }
 .zoom button { pointer-events: auto; }
 
-/* Toasts serve as the picture's captions. */
-.toasts { --toasts-inset: 0.75rem 0 auto 0; margin-inline: auto; width: max-content; max-width: calc(100vw - 16rem); }
-.toast { border: none; background: #1c1310c8; color: #ffe9c2; font-size: 1.15rem; font-style: italic; }
+/* Toasts serve as the picture's captions. Their list lies above everything, and can't be seen, so it takes no touch. */
+.toasts { --toasts-inset: 0.75rem 0 auto 0; margin-inline: auto; width: max-content; max-width: calc(100vw - 16rem); pointer-events: none; }
+.toast { border: none; background: #1c1310c8; color: #ffe9c2; font-size: 1.15rem; font-style: italic; pointer-events: auto; }
 main:has(dialog) .toast { visibility: hidden; } /* They would lie over its words. */
 
 /* A small window has smaller words, and only the latest caption, to leave room for the carvings. */
