@@ -7,9 +7,18 @@ import ./scenery/masonry
 pub type Target = sky | land | deep_earth | water | carving(Carving) | bare_stone
 
 pub fn target_at(at: Vec2, level: F32) -> Target {
-  // Nothing more than a meter below the ground is planted, and the earth above that always is.
+  // How far it is to the middle of the nearest pavilion's outer pillar, which is negative inside.
+  spec past_pillars = min(at.x.abs() - 2.7, (at.x.abs() - 14.4).abs() - 0.9)
+
+  // Nothing more than a meter below the ground is planted. The earth above that always is, and so
+  // are the fields that are clear of the pavilions' eaves.
   claim if at.y < 25.1 { result != :land }
-  claim if 25.1 <= at.y <= horizon and masonry.footing_distance(at) > 0 { result == :land }
+  claim if 25.1 <= at.y <= horizon and masonry.footing_distance(at) > 0 {
+    if at.y < ground or past_pillars > 1.1 { result == :land }
+  }
+
+  // A touch between a pavilion's pillars, up to its roof, does nothing.
+  claim if ground < at.y <= 28.3 and past_pillars < -0.01 { result == :bare_stone }
 
   if at.y > horizon { return :sky }
   if masonry.footing_distance(at) > 0 {
@@ -23,7 +32,7 @@ pub fn target_at(at: Vec2, level: F32) -> Target {
 }
 
 expect target_at(vec2(0, 35), 10) == :sky
-expect target_at(each(vec2(0, 28), vec2(30, 25.5)), 10) == :land
+expect target_at(each(vec2(7, 28), vec2(30, 25.5)), 10) == :land
 expect target_at(each(vec2(30, 20), vec2(25, 3), vec2(0, -1.8)), 10) == :deep_earth
 expect target_at(vec2(0, 14), 10) == :carving(:lotuses) and target_at(vec2(0, 14), 15) == :water
 expect target_at(each(vec2(0, 16), vec2(15, 14)), 10) == :bare_stone
