@@ -77,7 +77,9 @@ view Page() {
       on.mount={@screen = element}
       on.pointerdown={if event.button == 0 { @pointers.press(event) }}
       on.pointermove={if @pointers.move(event) is some(motion) { visit.move_camera(motion) }}
-      on.pointerup={if @pointers.lift(event) and not double_taps.is_stray(event) { visit.tap(event.x, event.y) }}
+      on.pointerup={
+        if @pointers.lift(event) and not double_taps.is_stray(event) { visit.tap(event.x, event.y) }
+      }
       on.pointercancel={@pointers.cancel(event)}
       on.wheel.prevent={visit.move_camera(gestures.wheel(event, always_zooms: true))}
     ></canvas>

@@ -3,23 +3,28 @@ import shading { Vec2, vec2 }
 import ./layout { frieze_height, ground, horizon, ledge_of }
 import ./rules/carvings { Carving }
 import ./scenery/masonry
+import ./scenery/pavilions
 
 pub type Target = sky | land | deep_earth | water | carving(Carving) | bare_stone
 
 pub fn target_at(at: Vec2, level: F32) -> Target {
-  // How far it is to the middle of the nearest pavilion's outer pillar, which is negative inside.
-  spec past_pillars = min(at.x.abs() - 2.7, (at.x.abs() - 14.4).abs() - 0.9)
+  // The pavilions' outer pillars stand 2.7, 13.5 and 15.3 m from the middle.
+  spec across = at.x.abs()
+  spec is_clear_of_pavilions = at.y < ground or 3.9 < across < 12.3 or across > 16.5
 
   // Nothing more than a meter below the ground is planted. The earth above that always is, and so
   // are the fields that are clear of the pavilions' eaves.
   claim if at.y < 25.1 { result != :land }
-  claim if 25.1 <= at.y <= horizon and masonry.footing_distance(at) > 0 {
-    if at.y < ground or past_pillars > 1.1 { result == :land }
+  claim if 25.1 <= at.y <= horizon and masonry.footing_distance(at) > 0 and is_clear_of_pavilions {
+    result == :land
   }
 
   // A touch between a pavilion's pillars, up to its roof, does nothing.
-  claim if ground < at.y <= 28.3 and past_pillars < -0.01 { result == :bare_stone }
+  claim if ground <= at.y <= 28.3 and (across < 2.69 or 13.51 < across < 15.29) {
+    result == :bare_stone
+  }
 
+  if pavilions.covers(at) { return :bare_stone }
   if at.y > horizon { return :sky }
   if masonry.footing_distance(at) > 0 {
     return if at.y < ground - 1 { :deep_earth } else { :land }

@@ -120,10 +120,13 @@ fn gallery(at: Vec2, height: F32, scene: Scene) -> Stone {
 // capital and a stepped bracket.
 pub fn pillar(at: Vec2, scene: Scene) -> Rgba {
   width = pillar_half_width(at.y)
-  outline = min(abs(at.x) - width, oval(at, vec2(0, 1.03), vec2(0.23, 0.11)))
   roundness = 0.95 - saturate(at.x / max(width, 0.2) * 0.5 + 0.5).powi(2) * 0.55
   rings = scene.stroke(repeat(at.y - 0.02, 0.13), 0.025) * step(0.2, abs(at.y - 0.58))
-  shading.gray(roundness * (1.15 - rings * 0.5)).with_alpha(scene.cover(outline))
+  shading.gray(roundness * (1.15 - rings * 0.5)).with_alpha(scene.cover(pillar_distance(at)))
+}
+
+pub fn pillar_distance(at: Vec2) -> F32 {
+  min(abs(at.x) - pillar_half_width(at.y), oval(at, vec2(0, 1.03), vec2(0.23, 0.11)))
 }
 
 fn pillar_half_width(height: F32) -> F32 {

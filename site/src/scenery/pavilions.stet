@@ -20,6 +20,7 @@ const pennant = srgb(0xe8482a)
 const ruddiness = rgb(0.88, 0.74, 0.68)
 const plinth: F32 = 0.3
 const eaves: F32 = 2.25
+const flag_height: F32 = 1.3
 
 pub fn draw(edit pass: RenderPass, scene: Scene) {
   pass.draw_quads(
@@ -34,41 +35,83 @@ pub fn draw(edit pass: RenderPass, scene: Scene) {
   )
 }
 
+// Whether a place in the world is on a pavilion, or between its pillars.
+pub fn covers(at: Vec2) -> Bool { pavilions.any(pavilion => pavilion.covers(at)) }
+
+fn Pavilion.covers(self, at: Vec2) -> Bool {
+  // This keeps to the quad that it's drawn in.
+  if at.y < ground or not (@x - @reach - 1.1 <= at.x <= @x + @reach + 1.1) { return false }
+
+  is_between_pillars = @x - @reach <= at.x <= @x + @reach and at.y <= ground + eaves
+  is_between_pillars or @is_solid_at(at - vec2(@x, ground))
+}
+
+fn Pavilion.is_solid_at(self, at: Vec2) -> Bool {
+  pillars = max(masonry.pillar_distance(on_pillar(at)), @colonnade(at))
+  waving_flag = flag_sweep(at - @crown() - vec2(0, flag_height))
+  parts = [
+    @base(at),
+    pillars,
+    @canopy(at),
+    @cornice(at),
+    @dome(at),
+    finial(at - @crown()),
+    waving_flag,
+  ]
+
+  parts.any(distance => distance <= 0)
+}
+
 fn Pavilion.color_at(self, at: Vec2, scene: Scene) -> Rgba {
   stone = masonry.sandstone(at + vec2(@x, 0)) * scene.well_light(1) * ruddiness
-  pillar =
-    masonry.pillar(vec2(repeat(at.x + bay_width / 2, bay_width), (at.y - plinth) * 0.88), scene)
-  var layers = (stone * (pillar.r * (0.85 - at.y * 0.22))).opaque()
-    * (pillar.a * scene.cover(max(abs(at.x) - @reach - 0.6, at.y - eaves)))
+  pillar = masonry.pillar(on_pillar(at), scene)
+  var layers =
+    (stone * (pillar.r * (0.85 - at.y * 0.22))).opaque() * (pillar.a * scene.cover(@colonnade(at)))
 
   // The dome is built up in rings, and is rounded by the light from the left.
-  radii = vec2(@reach * 0.72 + 0.5, @reach * 0.45 + 0.75)
   rings = 1 - scene.stroke(repeat(at.y, 0.24), 0.04) * 0.4
-  roundness = 1.1 - saturate(at.x / radii.x * 0.5 + 0.5).powi(2) * 0.6
-  crown = vec2(0, eaves + 0.5 + radii.y)
+  roundness = 1.1 - saturate(at.x / @radii().x * 0.5 + 0.5).powi(2) * 0.6
   scene.paint(
     edit layers,
-    flag(at - crown - vec2(0, 1.3), scene.time + @x),
+    flag(at - @crown() - vec2(0, flag_height), scene.time + @x),
     pennant * scene.daylight(1),
   )
-  scene.paint(edit layers, finial(at - crown), stone * 0.7)
-  scene.paint(
-    edit layers,
-    max(oval(at, vec2(0, eaves + 0.5), radii), eaves - at.y),
-    stone * (rings * roundness),
-  )
+  scene.paint(edit layers, finial(at - @crown()), stone * 0.7)
+  scene.paint(edit layers, @dome(at), stone * (rings * roundness))
 
-  teeth = abs(repeat(at.x, 0.3)) * 1.1
-  canopy = max(abs(at.y - eaves) - 0.13, abs(at.x) - @reach - 0.75 + (at.y - eaves) * 2)
-  scene.paint(
-    edit layers,
-    box(at, vec2(0, eaves + 0.15), vec2(@reach + 0.4, 0.42 - teeth)),
-    stone * (0.3 + smoothstep(-0.2, 0.4, at.y - eaves) * 0.4),
-  )
-  scene.paint(edit layers, canopy, stone * 1.1)
-  scene.paint(edit layers, box(at, Vec2.zero(), vec2(@reach + 0.6, plinth)), stone * (0.55 + at.y))
+  scene.paint(edit layers, @cornice(at), stone * (0.3 + smoothstep(-0.2, 0.4, at.y - eaves) * 0.4))
+  scene.paint(edit layers, @canopy(at), stone * 1.1)
+  scene.paint(edit layers, @base(at), stone * (0.55 + at.y))
   layers
 }
+
+// ## The outlines of its parts, from the ground up
+
+fn Pavilion.base(self, at: Vec2) -> F32 { box(at, Vec2.zero(), vec2(@reach + 0.6, plinth)) }
+
+// An endless row of pillars is cut off to this.
+fn Pavilion.colonnade(self, at: Vec2) -> F32 { max(abs(at.x) - @reach - 0.6, at.y - eaves) }
+
+fn on_pillar(at: Vec2) -> Vec2 {
+  vec2(repeat(at.x + bay_width / 2, bay_width), (at.y - plinth) * 0.88)
+}
+
+fn Pavilion.canopy(self, at: Vec2) -> F32 {
+  max(abs(at.y - eaves) - 0.13, abs(at.x) - @reach - 0.75 + (at.y - eaves) * 2)
+}
+
+fn Pavilion.cornice(self, at: Vec2) -> F32 {
+  teeth = abs(repeat(at.x, 0.3)) * 1.1
+  box(at, vec2(0, eaves + 0.15), vec2(@reach + 0.4, 0.42 - teeth))
+}
+
+fn Pavilion.dome(self, at: Vec2) -> F32 {
+  max(oval(at, vec2(0, eaves + 0.5), @radii()), eaves - at.y)
+}
+
+fn Pavilion.radii(self) -> Vec2 { vec2(@reach * 0.72 + 0.5, @reach * 0.45 + 0.75) }
+
+fn Pavilion.crown(self) -> Vec2 { vec2(0, eaves + 0.5 + @radii().y) }
 
 fn finial(at: Vec2) -> F32 {
   discs = min(oval(at, vec2(0, 0.08), vec2(0.34, 0.12)), oval(at, vec2(0, 0.33), vec2(0.16, 0.15)))
@@ -77,4 +120,9 @@ fn finial(at: Vec2) -> F32 {
 
 fn flag(at: Vec2, time: F32) -> F32 {
   max(-at.x, abs(at.y + sin(at.x * 6 - time * 4) * at.x * 0.12) - (0.9 - at.x) * 0.22)
+}
+
+// All that the flag passes over as it waves.
+fn flag_sweep(at: Vec2) -> F32 {
+  max(abs(at.x - 0.45) - 0.45, abs(at.y) - at.x * 0.12 - (0.9 - at.x) * 0.22)
 }
