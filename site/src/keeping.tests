@@ -1,12 +1,8 @@
 import test_tabs { BrowserTab, becomes_true, css, role, wait }
-import ./looking { almanac, entry, entry_for, go_back, is_paused, open_undrawn }
+import ./looking { almanac, entry, entry_for, go_back, is_paused, kept_in, open_undrawn }
 import ./rules/history { Shower }
 
 with test_tabs
-
-fn kept_in(tab: BrowserTab) -> History {
-  (kept.read(tab.stored(:local, key)) else panic("no well is kept")).history
-}
 
 fn well_number(tab: BrowserTab) -> Text {
   tab.press("?")

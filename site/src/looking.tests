@@ -1,5 +1,7 @@
 // Helpers for the page's tests, which open a well and look at it.
 import test_tabs { BoundingBox, BrowserTab, TestColor, css, open_blank_tab, wait }
+import ./kept
+import ./rules/history { History }
 
 // At this size, the whole picture has ten pixels to a meter.
 pub fn open_well(address: Str, is_drawn: Bool = true) -> BrowserTab {
@@ -127,6 +129,10 @@ pub fn go_back(tab: BrowserTab, year: Int, label: Str = "Go to its first day") {
 }
 
 pub fn is_paused(tab: BrowserTab) -> Bool { tab.attribute("Pause", "aria-pressed") == "true" }
+
+pub fn kept_in(tab: BrowserTab) -> History {
+  (kept.read(tab.stored(:local, "well")) else panic("no well is kept")).history
+}
 
 // Opens well 7 as the kept well, paused, with no showers or trees.
 pub fn open_kept(tab: BrowserTab, day: Int) {
