@@ -1,6 +1,5 @@
-// The page: it finds a GPU, and then steps and draws the world on each frame.
+// The page: once it has a GPU, it steps and draws the world on each frame.
 import browser
-import gpu
 import graphics
 import extra/gestures
 import extra/zoomable/buttons
@@ -11,34 +10,26 @@ import ./camera { closest_scale }
 import ./controls
 import ./double_taps
 import ./painter { Painter }
+import ./picture
+import ./timeline { Timeline }
 import ./visit
 
+// The rain is called, or a tree planted, only in a well that's on the screen.
+claim before Timeline.call_shower(_) { picture.is_shown() returned true }
+claim before Timeline.plant(_, _, _) { picture.is_shown() returned true }
+
 var screen: HTMLCanvasElement? = none
-var has_gpu: Bool? = none
 var pointers = gestures.Pointers()
 
-// A browser may take its GPU away, as after a long sleep, and then have none for a while.
-task find_gpu {
-  loop {
-    @has_gpu = await gpu.start()
-    if @has_gpu == true {
-      await gpu.lost()
-      @has_gpu = none
-    }
-
-    await sleep(2s)
-  }
-}
-
 task welcome {
-  run while @has_gpu == true
+  run while picture.is_shown()
 
   await sleep(1s)
   toasts.show("Touch the sky, the water, a field or a carving.")
 }
 
 task play {
-  run while @has_gpu == true and @screen is some(canvas)
+  run while picture.is_shown() and @screen is some(canvas)
 
   artist = Painter()
   var last_frame = await Window.next_frame()
@@ -83,7 +74,7 @@ view Page() {
       on.pointercancel={@pointers.cancel(event)}
       on.wheel.prevent={visit.move_camera(gestures.wheel(event, always_zooms: true))}
     ></canvas>
-    if @has_gpu == false {
+    if picture.is_missing() {
       <p class="alert no-gpu">"This page needs WebGPU."</p>
     } else {
       <controls.Ledges/>

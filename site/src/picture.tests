@@ -1,5 +1,5 @@
-import test_tabs { open_blank_tab, wait }
-import ./looking { kept_in, open_kept, touch_window }
+import test_tabs { becomes_true, css, open_blank_tab, wait }
+import ./looking { kept_in, open_kept, open_undrawn, touch_window }
 
 with test_tabs
 
@@ -15,4 +15,44 @@ test "without WebGPU, a click near the top, R and T leave the kept well as it wa
   wait(2s)
   history = kept_in(tab)
   expect history.present == 1100 and history.showers.is_empty() and history.plantings.is_empty()
+}
+
+test "while the GPU is gone, no touch or key changes the well, and they work again once it's back" {
+  set_time_limit(20m)
+  tab = open_undrawn()
+  open_kept(tab, 1100)
+  wait(7s)
+  (history, screen) = (kept_in(tab), tab.screen())
+  sky = (300.0, 100.0)
+
+  // For two seconds the picture is blank, and the buttons are still there.
+  tab.lose_gpu(10s)
+  for at in [sky, (500.0, 215.0)] { touch_window(tab, at) }
+  for key in ["r", "t"] { tab.press(key) }
+  tab.click("Call the rain")
+  expect not tab.is_visible(needs_gpu) and kept_in(tab) == history
+
+  expect becomes_true(3s, () => tab.is_visible(needs_gpu))
+  for key in "1234rptfc?+".chars { tab.press("{key}") }
+  for down in 0..16 { touch_window(tab, (500.0, 15.0 + F64(down) * 50.0)) }
+  tab.scroll_by(css("canvas"), 0.0, -100.0)
+  expect becomes_true(15s, () => not tab.is_visible(needs_gpu))
+  expect kept_in(tab) == history and tab.screen() == screen
+
+  touch_window(tab, sky)
+  tab.press("t")
+  expect kept_in(tab).showers.size == 1 and kept_in(tab).plantings.size == 1
+}
+
+test "a question that's left open when the GPU goes can't replace the kept well" {
+  set_time_limit(20m)
+  tab = open_undrawn()
+  open_kept(tab, 1100)
+  history = kept_in(tab)
+  tab.press("?")
+  tab.click("Find another well")
+  tab.lose_gpu(10s)
+  wait(3s)
+  tab.click("Replace it")
+  expect tab.is_visible(needs_gpu) and kept_in(tab) == history
 }
