@@ -4,6 +4,7 @@ import widgets/dialog
 import widgets/shortcuts { Command }
 import ./chart
 import ./keeping
+import ./picture
 import ./rules/calendar { year_of }
 import ./rules/carvings { Carving }
 import ./seasons
@@ -39,7 +40,7 @@ pub live holds_time = @shows_help or @shows_chronicle
 
 // A key that's held down is one choice, and not many.
 pub fn press(key: KeyEvent) {
-  if key.repeat { return }
+  if key.repeat or picture.is_missing() { return }
   match @listener.press(key, commands) else return {
     :set_pace(pace) => visit.set_pace(pace)
     :call_rain => visit.call_rain()
@@ -144,12 +145,15 @@ pub view Almanac() {
 // The help stays open behind the question, and so goes on holding time.
 fn may_replace_kept_well() -> Bool {
   kept = keeping.kept_well() else return true
-  await dialog.confirm(
+  is_confirmed = await dialog.confirm(
     "Replace the kept well?",
     detail: "Well number {kept.seed} has reached year {year_of(kept.present) + 1}. Its chronicle, showers and trees will be lost.",
     accept: "Replace it",
     is_destructive: true,
   )
+
+  // The question outlasts the help if the GPU goes.
+  is_confirmed and not picture.is_missing()
 }
 
 view Help() {

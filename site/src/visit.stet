@@ -5,6 +5,7 @@ import widgets/toasts
 import ./address
 import ./keeping
 import ./layout { ground }
+import ./picture
 import ./rules/calendar { Day }
 import ./rules/carvings { Carving }
 import ./seasons
@@ -76,6 +77,7 @@ pub fn return_to_present() { go_to(@world.timeline.history.present) }
 
 // x and y are in the window's pixels.
 pub fn tap(x: F64, y: F64) {
+  if not picture.is_shown() { return }
   at = @world.camera.place_under(x, y)
   match touch.target_at(at, @world.timeline.level()) {
     :sky => call_rain()
@@ -94,6 +96,7 @@ pub fn plant_tree_anywhere() {
 }
 
 fn plant_tree(at: Vec2) {
+  if not picture.is_shown() { return }
   if @world.plant_tree(at) { return save() }
   if @world.timeline.is_past() {
     toasts.show(already_lived)
@@ -102,7 +105,9 @@ fn plant_tree(at: Vec2) {
   }
 }
 
-pub fn move_camera(motion: Motion) { @world.move_camera(motion) }
+pub fn move_camera(motion: Motion) {
+  if not picture.is_missing() { @world.move_camera(motion) }
+}
 
 pub fn toggle_following() { @world.toggle_following() }
 
@@ -111,6 +116,7 @@ pub fn set_pace(pace: Pace) { @world.timeline.set_pace(pace) }
 pub fn wait_for(carving: Carving) { @world.timeline.wait_for(carving) }
 
 pub fn call_rain() {
+  if not picture.is_shown() { return }
   if @world.timeline.call_shower() { return save() }
   if @world.timeline.is_past() {
     toasts.show(already_lived)
