@@ -1,6 +1,6 @@
-import test_tabs { becomes_true, css, role, wait }
+import test_tabs { BrowserTab, becomes_true, css, role, wait }
 import ./looking {
-  almanac, bright_lines, carving_names, difference, entry, entry_for, go_back, is_paused,
+  almanac, bright_lines, carving_names, difference, entry, entry_for, go_back, is_paused, open_kept,
   open_undrawn, open_well, row, skip, touch, visit_paused,
 }
 
@@ -126,4 +126,64 @@ test "before the present, the rain and planting are refused, and a tree waits fo
   visit_paused(tab, "/?seed=7&day=720")
   skip(tab, 0s)
   for index, bare in row(tab, 7.0, 27.7, 20) { expect difference(bare, where_planted[index]) < 4 }
+}
+
+const fish_caption = "The ridges become fish."
+
+// The whole carving, with the season and the depth.
+fn moment(tab: BrowserTab) -> Text { tab.texts(css(".whole b, .almanac p")).join(" | ") }
+
+test "a well that opens on a carving's first day rests for it, with its caption, and then flows" {
+  set_time_limit(20m)
+  tab = open_undrawn()
+  for (address, name, told) in [
+    ("/?seed=7&day=227", "Fish", fish_caption),
+    ("/?seed=7&day=277", "Lotuses", "The fans open into lotuses."),
+    ("/?seed=7&day=12130", "Cranes", "Once in a lifetime, the sails are cranes in flight."),
+    ("/", "Fish", fish_caption),
+  ] {
+    if address == "/" { open_kept(tab, 227) }
+    tab.visit(address)
+    opened = moment(tab)
+    wait(6800ms)
+    expect opened.starts_with(name) and moment(tab) == opened and tab.is_visible(told)
+
+    // Nothing shows that the cranes' rest is over until their flood ends, ten days later.
+    wait(if name == "Cranes" { 4s } else { 600ms })
+    expect moment(tab) != opened and not tab.is_visible(told)
+    expect tab.attribute("Flow", "aria-pressed") == "true"
+  }
+}
+
+test "a well that opens on a carving's later day has no long rest, and no caption but the welcome" {
+  set_time_limit(20m)
+  tab = open_undrawn()
+  for (day, name) in [(437, "Fish"), (12_131, "Cranes")] {
+    tab.visit("/?seed=7&day={day}")
+    opened = moment(tab)
+    wait(4s)
+    expect opened.starts_with(name) and moment(tab) != opened
+    expect tab.texts(css(".toast")) == ["Touch the sky, the water, a field or a carving. ×"]
+  }
+}
+
+test "on a phone, the welcome doesn't take the place of a caption from the page's first second" {
+  set_time_limit(20m)
+  tab = open_undrawn(is_phone: true)
+  for (day, key, told, seconds) in [
+    (226, "", fish_caption, 7),
+    (227, "", fish_caption, 7),
+    (6035, "r", "No cloud answers. A drought is coming.", 5),
+  ] {
+    tab.visit("/?seed=7&day={day}")
+    if key != "" { tab.press(key) }
+    expect becomes_true(1s, () => tab.is_visible(told))
+    for _ in 1..seconds * 2 {
+      wait(500ms)
+      expect tab.is_visible(told)
+    }
+
+    wait(300ms)
+    expect tab.is_visible(told)
+  }
 }
