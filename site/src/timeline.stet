@@ -54,6 +54,13 @@ pub fn Timeline.new(seed: u32, day: Day) -> Timeline {
 pub fn Timeline.resume(take history: History) -> Timeline {
   claim identical(result.history, old history) and not result.is_past() and result.pace == :flowing
 
+  // It rests for a carving that's first whole on that very day, and for no other.
+  claim every carving: Carving {
+    (result.honored == carving) == (result.well.first_whole_on(carving) == result.well.day)
+  }
+
+  claim result.rest == if result.honored is none { 0 } else { 7 }
+
   var aging = Well(history.seed), marks = Watermarks(), years = Chronicle(aging)
   while aging.day < history.present {
     invariant aging.day <= history.present and aging.climate == Climate(history.seed)

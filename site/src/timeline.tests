@@ -247,6 +247,20 @@ test "whatever the viewer does, each new carving stays for seven seconds, or unt
   }
 }
 
+test "each carving gets its seven seconds, whether the well opens on its first day or just before" (
+  seed: u32,
+  carving: Carving,
+) {
+  set_time_limit(2m)
+  day = Timeline(seed, 46 * 360).well.first_whole_on(carving) else panic("it's never whole")
+  for opened in [day - 1, day] {
+    var visit = Visit { timeline: Timeline(seed, opened) }
+    for _ in 0..300 { visit.step() }
+    expect 69 <= visit.steps_whole[Int(carving)] <= 71
+    expect visit.timeline.well.day > day and visit.timeline.pace == :flowing
+  }
+}
+
 // ## Going back
 
 // Stops on the first frame that shows this day, which mustn't be skipped.
