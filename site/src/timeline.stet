@@ -72,7 +72,12 @@ pub fn Timeline.resume(take history: History) -> Timeline {
     years.note(aging)
   }
 
-  Timeline { history, chronicle: years, well: aging, marks }
+  var opened = Timeline { history, chronicle: years, well: aging, marks }
+  if opened.whole() is some(carving) and opened.well.first_whole_on(carving) == opened.well.day {
+    opened.rest_at(carving, true)
+  }
+
+  opened
 }
 
 // ## What the viewer can do

@@ -14,6 +14,7 @@ import ./touch
 import ./world { World }
 
 pub var world = world_at(Window.address())
+var has_stepped = false
 
 fn world_at(opened: Str) -> World {
   if not address.is_visit(opened) and keeping.kept_well() is some(history) {
@@ -60,7 +61,9 @@ pub fn step(seconds: F32, holds_time: Bool) {
   (width, height) = Window.size()
   @world.camera.resize(F64(width), F64(height))
 
-  honored_before = @world.timeline.honored
+  // A carving that the well opened on is announced with the first frame.
+  honored_before = if @has_stepped { @world.timeline.honored } else { none }
+  @has_stepped = true
   may_lean = not Window.matches_media("(prefers-reduced-motion: reduce)")
   @world.step(seconds, may_lean: may_lean, holds_time: holds_time)
   if @world.timeline.honored is some(carving) and honored_before != carving { announce(carving) }

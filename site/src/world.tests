@@ -12,6 +12,14 @@ test "the fish come alive only after the reflection has had its moment" {
   expect world.awake[Int(Carving.fish)] > 0 and world.awake.count(seconds => seconds > 0) == 1
 }
 
+test "fish that the well opens on come alive only after their rest" {
+  var world = World(7, 227)
+  for _ in 0..69 { world.step(0.1) }
+  expect world.awake == [0; 7] and world.camera.current().scale == 1.8
+  for _ in 0..2 { world.step(0.1) }
+  expect world.living() == [:fish]
+}
+
 test "the cranes get their seven seconds on day 12130, however long time is held" {
   var world = World(7, 12_127)
   for _ in 0..300 { world.step(0.1, holds_time: true) }
@@ -60,8 +68,9 @@ test "a day that's gone to is the same as one that's opened" (seed: u32, first: 
   set_time_limit(2m)
   var world = World(seed, 30_000)
   for day in [150 + first % 29_851, 150 + second % 29_851] {
-    world.go_to(day)
+    // A well that opens on a carving's first day is resting, as it is when that carving is gone to.
     opened = World(seed, day)
+    world.go_to(day, carving: opened.timeline.honored)
     expect world.timeline.well == opened.timeline.well
       and world.timeline.marks == opened.timeline.marks
     expect world.scene(410) == opened.scene(410) and world.trees() == opened.trees()

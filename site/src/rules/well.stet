@@ -42,6 +42,12 @@ pub type Well {
       @first_whole[index] is not none
     }
   }
+  // A carving that's recorded as first whole today is whole.
+  claim every index in 0..carvings.count {
+    if @first_whole[index] is some(first) {
+      first < @day or (first == @day and @level == lowest_ledge + index * storey_height)
+    }
+  }
 
 pub fn Well.new(seed: u32) -> Well {
   claim every carving: Carving { result.first_whole_on(carving) is none }
