@@ -23,5 +23,8 @@ fn value_in(address: Str, name: Str) -> Text? {
 expect seed_in("/?day=9&seed=7#top") == 7 and day_in("/?day=9&seed=7#top") == 9
 expect seed_in(each("/", "/?seed=", "/?seed=-1", "/?seed=rain", "/?seed=4294967296")) is none
 expect day_in("/") == 0 and day_in("/?day=-5") == 0 and day_in("/?day=999999999") == 216_000
+expect seed_in("/?seed=4294967295") == 4_294_967_295
+expect day_in(each("/?day=216000", "/?day=216001", "/?day=9223372036854775807")) == 216_000
+expect day_in(each("/?day=1.5", "/?day=9223372036854775808")) == 0
 expect is_visit(each("/?seed=7", "/?day=0", "/?seed=rain", "/?a=1&day="))
 expect not is_visit(each("/", "/?", "/?from=seed", "/#top?seed=7"))
