@@ -14,7 +14,10 @@ import ./touch
 import ./world { World }
 
 pub var world = world_at(Window.address())
-var has_stepped = false
+
+// A first visit stalls in its first few frames, while shaders compile, and that would use up a
+// caption. So a carving that the well opens on is announced after this many seconds of frames.
+var warming_up: F32 = 0.1
 
 fn world_at(opened: Str) -> World {
   if not address.is_visit(opened) and keeping.kept_well() is some(history) {
@@ -61,12 +64,13 @@ pub fn step(seconds: F32, holds_time: Bool) {
   (width, height) = Window.size()
   @world.camera.resize(F64(width), F64(height))
 
-  // A carving that the well opened on is announced with the first frame.
-  honored_before = if @has_stepped { @world.timeline.honored } else { none }
-  @has_stepped = true
+  announced = if @warming_up > 0 { none } else { @world.timeline.honored }
   may_lean = not Window.matches_media("(prefers-reduced-motion: reduce)")
   @world.step(seconds, may_lean: may_lean, holds_time: holds_time)
-  if @world.timeline.honored is some(carving) and honored_before != carving { announce(carving) }
+
+  @warming_up -= seconds
+  if @warming_up > 0 { return }
+  if @world.timeline.honored is some(carving) and announced != carving { announce(carving) }
 }
 
 fn announce(carving: Carving) { toasts.show(caption(carving), duration: 7s) }

@@ -187,3 +187,20 @@ test "on a phone, the welcome doesn't take the place of a caption from the page'
     expect tab.is_visible(told)
   }
 }
+
+// A hidden tab stands in for a first visit, which has no frames while its shaders compile.
+test "a stall in the page's first frames takes nothing from the caption that it opens with" {
+  set_time_limit(20m)
+  tab = open_undrawn(is_phone: true)
+  tab.set_frame_rate(60)
+  tab.visit("/?seed=7&day=227")
+  wait(60ms)
+  tab.hide()
+  wait(4s)
+  tab.set_frame_rate(10)
+  tab.show()
+  wait(200ms)
+  expect tab.is_visible(fish_caption)
+  wait(6500ms)
+  expect tab.is_visible(fish_caption) and tab.texts(css(".whole b")) == ["Fish"]
+}
