@@ -58,7 +58,7 @@ main:has(dialog) .toast { visibility: hidden; } /* They would lie over its words
   .almanac button:not(.icon) { padding-inline: 0.4rem; font-size: 0.85rem; }
   .almanac button:not(.icon) svg { display: none; }
   .toast { font-size: 1rem; }
-  .past { position: fixed; inset: 0.2rem 0 auto; width: max-content; margin-inline: auto; padding-left: 0.7rem; border-radius: var(--radius); background: #1c1310c8; }
+  .past { position: fixed; inset: 0.2rem 0 auto; width: max-content; margin-inline: auto; padding-left: 0.7rem; border-radius: var(--radius); background: #1c1310c8; pointer-events: auto; }
   main:has(.past) .toasts { margin-top: 2rem; }
 }
 

@@ -153,3 +153,14 @@ test "in any window, notices take a touch only where they can be seen" {
 
   expect_on_top(tab, css(".toast:first-child"))
 }
+
+test "on a phone, the label that says this is the past takes a touch from the sky behind it" {
+  set_time_limit(20m)
+  tab = open_undrawn(is_phone: true)
+  tab.visit("/?seed=7&day=1100")
+  go_back(tab, 1)
+  touch_window(tab, middle(tab.bounding_box(css(".past span"))), by_finger: true)
+  expect tab.count(css(".toast")) == 0
+  touch_window(tab, (30.0, 200.0), by_finger: true)
+  expect tab.is_visible("That day has been lived.")
+}
