@@ -107,6 +107,7 @@ test "before the present, the rain and planting are refused, and a tree waits fo
     expect tab.is_visible("That day has been lived.") and is_paused(tab)
     tab.click("Dismiss")
     tab.point_at(css("canvas"), 350.0, 205.0)
+    wait(600ms)  // Any sooner, the next click on Dismiss would be half of a double click.
   }
 
   tab.press("p")
