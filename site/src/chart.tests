@@ -127,3 +127,22 @@ test "in a well of over a thousand years, the keys go from one thousand bars to 
   expect tab.count(role(:option)) == 1000 and tab.texts(css("[aria-selected=true]")) == ["1000"]
   expect tab.bounding_box(css(".years")).overlaps(tab.bounding_box(css("#year-999")))
 }
+
+test "the buttons for the year before and after are marked at the ends, and Page Down goes ten years" {
+  set_time_limit(20m)
+  tab = open_undrawn()
+  visit_paused(tab, "/?seed=7&day=12700")
+  tab.press("c")
+  expect tab.attribute("The year after", "aria-disabled") == "true"
+  expect tab.attribute("The year before", "aria-disabled") != "true"
+  tab.press("home")
+  expect tab.attribute("The year before", "aria-disabled") == "true"
+  expect tab.attribute("The year after", "aria-disabled") != "true"
+  for (key, year) in [
+    ("pagedown", 11), ("down", 12), ("up", 11), ("up", 10), ("pagedown", 20), ("pagedown", 30),
+    ("pagedown", 36),
+  ] {
+    tab.press(key)
+    expect tab.texts(css(".chosen h3")) == ["Year {year}"]
+  }
+}

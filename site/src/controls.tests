@@ -1,5 +1,8 @@
 import test_tabs { BoundingBox, BrowserTab, css, wait }
-import ./looking { go_back, middle, open_phone, open_undrawn, open_well, touch_window }
+import ./looking {
+  deeds, go_back, is_paused, middle, open_phone, open_undrawn, open_well, touch_window,
+  visit_paused,
+}
 
 with test_tabs
 
@@ -163,4 +166,13 @@ test "on a phone, the label that says this is the past takes a touch from the sk
   expect tab.count(css(".toast")) == 0
   touch_window(tab, (30.0, 200.0), by_finger: true)
   expect tab.is_visible("That day has been lived.")
+}
+
+test "on a phone, the title lets a tap through to the sky behind it" {
+  set_time_limit(20m)
+  tab = open_undrawn(is_phone: true)
+  visit_paused(tab, "/?seed=7&day=1100")
+  wait(7s)
+  touch_window(tab, middle(tab.bounding_box(css("h1"))), by_finger: true)
+  expect not is_paused(tab) and deeds(tab) == "You called the rain | No trees planted"
 }

@@ -1,5 +1,5 @@
 import test_tabs { becomes_true, css, open_blank_tab, wait }
-import ./looking { kept_in, open_kept, open_undrawn, touch_window }
+import ./looking { almanac, go_back, kept_in, open_kept, open_undrawn, touch_window }
 
 with test_tabs
 
@@ -55,4 +55,51 @@ test "a question that's left open when the GPU goes can't replace the kept well"
   wait(3s)
   tab.click("Replace it")
   expect tab.is_visible(needs_gpu) and kept_in(tab) == history
+
+  // The help was never closed, so it comes back with the picture.
+  expect becomes_true(15s, () => tab.is_visible("Well number 7"))
+}
+
+test "no rest is used up while the GPU is gone, and the welcome comes again with the picture" {
+  set_time_limit(20m)
+  tab = open_undrawn()
+  tab.visit("/?seed=7&day=227")
+  wait(2s)
+  tab.lose_gpu(10s)
+  expect becomes_true(3s, () => tab.is_visible(needs_gpu))
+  expect becomes_true(15s, () => not tab.is_visible(needs_gpu))
+  wait(4s)
+  expect tab.texts(css(".whole b")) == ["Fish"]
+  expect tab.texts(css(".toast")) == ["Touch the sky, the water, a field or a carving. ×"]
+  wait(3s)
+  expect tab.count(css(".whole")) == 0 and tab.attribute("Flow", "aria-pressed") == "true"
+}
+
+test "while a GPU is looked for, the blank picture takes no touch, but the other controls work" {
+  set_time_limit(20m)
+  tab = open_undrawn()
+  open_kept(tab, 1100)
+  wait(200ms)
+  tab.lose_gpu(10s)
+  touch_window(tab, (640.0, 410.0))  // This is on the scallops.
+  expect tab.count(css(".ledges [aria-pressed=true]")) == 0
+
+  tab.click("Scallops?")
+  expect tab.texts(css(".ledges [aria-pressed=true]")) == ["Scallops?"]
+  for key in ["2", "f"] { tab.press(key) }
+  expect tab.attribute("Linger", "aria-pressed") == "true"
+  expect tab.attribute("Follow the water", "aria-pressed") == "true"
+  tab.press("+")
+  expect tab.is_enabled("Zoom out")
+
+  go_back(tab, 1)
+  for key in ["r", "t"] { tab.press(key) }
+  expect almanac(tab)[0] == "Year 1" and tab.count(css(".toast")) == 0
+  tab.click("Return to the present")
+  expect almanac(tab)[0] == "Year 4"
+
+  tab.press("?")
+  tab.click("Find another well")
+  tab.click("Replace it")
+  expect kept_in(tab).present == 150 and not tab.is_visible(needs_gpu)
 }

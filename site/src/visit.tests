@@ -205,3 +205,83 @@ test "a stall in the page's first frames takes nothing from the caption that it 
   wait(6500ms)
   expect tab.is_visible(fish_caption) and tab.texts(css(".whole b")) == ["Fish"]
 }
+
+test "in the drought no cloud answers, but a tree is still planted, and the well stays paused" {
+  set_time_limit(20m)
+  tab = open_undrawn()
+  visit_paused(tab, "/?seed=7&day=6400")
+  for key in ["r", "t"] { tab.press(key) }
+  expect tab.texts(css(".toast")) == ["No cloud answers. This is the drought. ×"] and is_paused(tab)
+  tab.press("c")
+  expect entry(tab)
+    == "Year 18 | 7.7 to 18.6 m of water | The monsoon failed | No rain called | You planted 1 tree | Fish | Lotuses | Butterflies"
+}
+
+test "with the fields full, a tree is refused in the past as lived, and in the present for want of room" {
+  set_time_limit(20m)
+  tab = open_undrawn()
+  visit_paused(tab, "/?seed=7&day=1100")
+  for _ in 0..18 { tab.press("t") }
+  go_back(tab, 1)
+  tab.press("t")
+  expect tab.texts(css(".toast")) == ["That day has been lived. ×"]
+  tab.click("Return to the present")
+  tab.press("t")
+  expect tab.is_visible("The fields have no room for another tree.")
+  tab.press("c")
+  expect entry_for(tab, 4).contains("You planted 18 trees")
+}
+
+test "a carving that's whole has no second caption on a return to the present, or when it's chosen" {
+  set_time_limit(20m)
+  tab = open_undrawn()
+  visit_paused(tab, "/?seed=7&day=227")
+  wait(8s)
+  go_back(tab, 1)
+  wait(1s)
+  tab.click("Return to the present")
+  wait(1s)
+  expect moment(tab) == "Fish | Monsoon · 9.6 m of water" and is_paused(tab)
+  expect tab.count(css(".toast")) == 0
+
+  tab.click(css(".whole b"))
+  wait(1s)
+  expect tab.count(css(".toast")) == 0
+}
+
+test "a zoom outlasts going to a carving, and another well begins with the whole picture" {
+  set_time_limit(20m)
+  tab = open_undrawn()
+  visit_paused(tab, "/?seed=7&day=1100")
+  for _ in 0..2 { tab.click("Zoom in") }
+  go_back(tab, 1, label: "Fish")
+  wait(9s)
+  expect tab.is_enabled("Zoom out")
+
+  tab.press("?")
+  tab.click("Find another well")
+  expect tab.count(css("dialog")) == 0 and tab.is_disabled("Zoom out") and tab.address() == "/"
+  expect almanac(tab)[0] == "Year 1" and tab.attribute("Flow", "aria-pressed") == "true"
+}
+
+const welcome = "Touch the sky, the water, a field or a carving."
+
+test "the welcome is left out only of a small window, and only while a caption or notice is up" {
+  set_time_limit(20m)
+  tab = open_undrawn()
+  for (width, height, is_small) in [(760, 700, true), (761, 520, true), (761, 521, false)] {
+    tab.resize(width, height)
+    for up in ["nothing", "caption", "notice", "dismissed notice"] {
+      tab.visit("/?seed=7&day=6035")
+      if up == "caption" { tab.press("r") }
+      if up.ends_with("notice") {
+        tab.store(:local, "well", "nonsense")
+        tab.visit("/")
+      }
+
+      if up == "dismissed notice" { tab.click("Dismiss") }
+      wait(1500ms)
+      expect tab.is_visible(welcome) == not (is_small and up is "caption" | "notice")
+    }
+  }
+}
