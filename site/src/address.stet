@@ -10,7 +10,7 @@ pub fn seed_in(address: Str) -> u32? { u32.of(try number_in(address, "seed")) }
 pub fn day_in(address: Str) -> Int { (number_in(address, "day") else 0).clamp(0, latest_day) }
 
 // An address that names a seed or a day, even one that makes no sense, isn't for the kept well.
-pub fn is_visit(address: Str) -> Bool {
+pub fn chooses_well(address: Str) -> Bool {
   value_in(address, "seed") is not none or value_in(address, "day") is not none
 }
 
@@ -26,5 +26,5 @@ expect day_in("/") == 0 and day_in("/?day=-5") == 0 and day_in("/?day=999999999"
 expect seed_in("/?seed=4294967295") == 4_294_967_295
 expect day_in(each("/?day=216000", "/?day=216001", "/?day=9223372036854775807")) == 216_000
 expect day_in(each("/?day=1.5", "/?day=9223372036854775808")) == 0
-expect is_visit(each("/?seed=7", "/?day=0", "/?seed=rain", "/?a=1&day="))
-expect not is_visit(each("/", "/?", "/?from=seed", "/#top?seed=7"))
+expect chooses_well(each("/?seed=7", "/?day=0", "/?seed=rain", "/?a=1&day="))
+expect not chooses_well(each("/", "/?", "/?from=seed", "/#top?seed=7"))

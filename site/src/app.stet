@@ -9,14 +9,14 @@ import widgets/tooltips
 import ./camera { closest_scale }
 import ./controls
 import ./double_taps
+import ./gpu_status
 import ./painter { Painter }
-import ./picture
+import ./stage
 import ./timeline { Timeline }
-import ./visit
 
 // The rain is called, or a tree planted, only in a well that's on the screen.
-claim before Timeline.call_shower(_) { picture.is_shown() returned true }
-claim before Timeline.plant(_, _, _) { picture.is_shown() returned true }
+claim before Timeline.call_shower(_) { gpu_status.is_shown() returned true }
+claim before Timeline.plant(_, _, _) { gpu_status.is_shown() returned true }
 
 // This is as style.css has it.
 const small_window = "(max-width: 760px), (max-height: 520px)"
@@ -25,7 +25,7 @@ var screen: HTMLCanvasElement? = none
 var pointers = gestures.Pointers()
 
 task welcome {
-  run while picture.is_shown()
+  run while gpu_status.is_shown()
 
   await sleep(1s)
   await next_draw()
@@ -36,7 +36,7 @@ task welcome {
 }
 
 task play {
-  run while picture.is_shown() and @screen is some(canvas)
+  run while gpu_status.is_shown() and @screen is some(canvas)
 
   artist = Painter()
   var last_frame = await Window.next_frame()
@@ -44,10 +44,10 @@ task play {
     now = await Window.next_frame()
 
     // A hidden tab gets no frames, so the gap is limited.
-    visit.step(F32(min(now - last_frame, 100.0) / 1000.0), holds_time: controls.holds_time)
+    stage.step(F32(min(now - last_frame, 100.0) / 1000.0), holds_time: controls.holds_time)
     last_frame = now
     graphics.resize_to_display(canvas, most_pixels: 3_000_000)
-    artist.draw(visit.world, canvas)
+    artist.draw(stage.world, canvas)
   }
 }
 
@@ -55,7 +55,7 @@ task play {
 fn steer(key: KeyEvent) {
   (width, height) = Window.size()
   for_picture = KeyEvent { ..key, target_is_self: true }
-  visit.move_camera(gestures.key(for_picture, F64(width), F64(height)) else return)
+  stage.move_camera(gestures.key(for_picture, F64(width), F64(height)) else return)
 }
 
 view Page() {
@@ -74,14 +74,14 @@ view Page() {
       aria-label="A sandstone stepwell, cut open among fields. Half a picture is carved along each ledge, and the water's reflection completes it."
       on.mount={@screen = element}
       on.pointerdown={if event.button == 0 { @pointers.press(event) }}
-      on.pointermove={if @pointers.move(event) is some(motion) { visit.move_camera(motion) }}
+      on.pointermove={if @pointers.move(event) is some(motion) { stage.move_camera(motion) }}
       on.pointerup={
-        if @pointers.lift(event) and not double_taps.is_stray(event) { visit.tap(event.x, event.y) }
+        if @pointers.lift(event) and not double_taps.is_stray(event) { stage.tap(event.x, event.y) }
       }
       on.pointercancel={@pointers.cancel(event)}
-      on.wheel.prevent={visit.move_camera(gestures.wheel(event, always_zooms: true))}
+      on.wheel.prevent={stage.move_camera(gestures.wheel(event, always_zooms: true))}
     ></canvas>
-    if picture.is_missing() {
+    if gpu_status.is_missing() {
       <p class="alert no-gpu">"This page needs WebGPU."</p>
     } else {
       <controls.Ledges/>
@@ -95,11 +95,11 @@ view Page() {
 }
 
 view ZoomButtons() {
-  live scale = visit.world.camera.current().scale
+  live scale = stage.world.camera.current().scale
 
   fn zoom_by(factor: F64) {
     (width, height) = Window.size()
-    visit.move_camera(gestures.Motion { x: F64(width) / 2.0, y: F64(height) / 2.0, scale: factor })
+    stage.move_camera(gestures.Motion { x: F64(width) / 2.0, y: F64(height) / 2.0, scale: factor })
   }
 
   <div class="zoom">

@@ -49,7 +49,8 @@ pub fn Camera.resize(edit self, width: F64, height: F64) {
   @move_chosen(Motion { x: 0.0, y: 0.0 })
 }
 
-pub fn Camera.follow(edit self, motion: Motion) {
+// The viewer pans or zooms, from wherever a lean has brought the view.
+pub fn Camera.move_by_hand(edit self, motion: Motion) {
   (@chosen, @lean, @is_overruled) = (@current(), 0, true)
   @move_chosen(motion)
 }

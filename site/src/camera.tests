@@ -17,7 +17,7 @@ test "any window shows every storey, unstretched" (width: u8, height: u8) {
 
 test "zooming keeps the place under the pointer" {
   var camera = window(700.0, 410.0)
-  camera.follow(Motion { x: 450.0, y: 187.0, scale: 3.0 })
+  camera.move_by_hand(Motion { x: 450.0, y: 187.0, scale: 3.0 })
   expect (camera.place_under(450.0, 187.0) - vec2(10, 20)).length() < 0.01
 }
 
@@ -35,7 +35,7 @@ test "in any window, however it was panned, a lean shows both halves of the carv
   pan: (i16, i16),
 ) {
   var camera = window(300.0 + F64(width) * 10.0, 300.0 + F64(height) * 10.0)
-  camera.follow(Motion { x: 0.0, y: 0.0, dx: F64(pan.0), dy: F64(pan.1) })
+  camera.move_by_hand(Motion { x: 0.0, y: 0.0, dx: F64(pan.0), dy: F64(pan.1) })
   lean_for(edit camera, 1, false)
 
   ledge = 2.4 + F32(each(0..7)) * 3.6
@@ -48,7 +48,7 @@ test "in any window, however it was panned, a lean shows both halves of the carv
 test "a viewer who zooms out of a lean isn't pulled back in" {
   var camera = window(700.0, 410.0)
   lean_for(edit camera, 3, true)
-  camera.follow(Motion { x: 0.0, y: 0.0, scale: 0.0 })
+  camera.move_by_hand(Motion { x: 0.0, y: 0.0, scale: 0.0 })
   lean_for(edit camera, 3, true)
   expect camera.current().scale == 1.0
 }
@@ -59,7 +59,7 @@ test "however the viewer got there, it leans from what looks like the whole pict
   last = each(1.0, 1.01, 1.03, 1.1, 3.0)
   var camera = window(700.0, 410.0)
   for scale in percents.map(percent => 1.0 + F64(percent) / 100.0) + [last] {
-    camera.follow(Motion { x: 450.0, y: 187.0, scale: scale / camera.current().scale })
+    camera.move_by_hand(Motion { x: 450.0, y: 187.0, scale: scale / camera.current().scale })
   }
 
   chosen = camera.view()
@@ -76,8 +76,8 @@ fn Camera.middle(self) -> Vec2 { @place_under(@width / 2.0, @height / 2.0) }
 
 test "a phone that's zoomed in on the turtles stays on them when it's turned, and turned back" {
   var camera = window(390.0, 800.0)
-  camera.follow(Motion { x: 195.0, y: 400.0, scale: 4.0 })
-  camera.follow(Motion { x: 195.0, y: 400.0, dy: (6.4 - 18.2) * 4.0 * 390.0 / 46.0 })
+  camera.move_by_hand(Motion { x: 195.0, y: 400.0, scale: 4.0 })
+  camera.move_by_hand(Motion { x: 195.0, y: 400.0, dy: (6.4 - 18.2) * 4.0 * 390.0 / 46.0 })
   for (width, height) in [(390.0, 800.0), (800.0, 390.0), (390.0, 800.0)] {
     camera.resize(width, height)
     expect (camera.middle() - vec2(0, 6.4)).length() < 0.01 and camera.current().scale == 4.0
@@ -98,8 +98,8 @@ test "through any changes of window, the middle stays in its place as nearly as 
 ) {
   scale = 1.0 + F64(percent) / 51.0
   var camera = if each(true, false) { window(390.0, 800.0) } else { window(1280.0, 600.0) }
-  camera.follow(Motion { x: 200.0, y: 300.0, scale })
-  camera.follow(Motion { x: 0.0, y: 0.0, dx: F64(pan.0) * 20.0, dy: F64(pan.1) * 20.0 })
+  camera.move_by_hand(Motion { x: 200.0, y: 300.0, scale })
+  camera.move_by_hand(Motion { x: 0.0, y: 0.0, dx: F64(pan.0) * 20.0, dy: F64(pan.1) * 20.0 })
   for (across, down) in windows {
     (width, height) = (300.0 + F64(across) * 10.0, 300.0 + F64(down) * 10.0)
     (before, room) = (camera.middle() - vec2(0, 18.2), room_to_pan(width, height, scale))

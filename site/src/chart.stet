@@ -6,7 +6,7 @@ import ./layout { meters }
 import ./rules/calendar { Day, year_of }
 import ./rules/carvings { Carving, highest_ledge }
 import ./rules/chronicle { Monsoon, Year }
-import ./visit
+import ./stage
 
 // A kept well can grow very old, so only the thousand years around the chosen one have bars at
 // once.
@@ -30,8 +30,8 @@ table news(monsoon: Monsoon) -> Str? {
 
 // Time is held while this is open, so it reads the timeline just once.
 pub view Chronicle(on.close) {
-  var timeline = copy visit.world.timeline
-  var chosen = year_of(visit.world.timeline.well.day)
+  var timeline = copy stage.world.timeline
+  var chosen = year_of(stage.world.timeline.well.day)
   live count = @timeline.chronicle.years.size
   live sheet_start = @chosen - @chosen % years_per_sheet
 
@@ -209,7 +209,7 @@ view Entry(year: Year, has_called_rain: Bool, trees: Int) {
 // The days of a year that the viewer can go to.
 view Days(year: Year, on.leave) {
   fn go_to(day: Day, carving: Carving?) {
-    visit.go_to(day, carving: carving)
+    stage.go_to(day, carving: carving)
     on.leave()
   }
 

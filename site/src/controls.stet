@@ -3,13 +3,13 @@ import icons { Icon }
 import widgets/dialog
 import widgets/shortcuts { Command }
 import ./chart
+import ./gpu_status
 import ./keeping
-import ./picture
 import ./rules/calendar { year_of }
 import ./rules/carvings { Carving }
 import ./seasons
+import ./stage
 import ./timeline { Pace }
-import ./visit
 
 type Action =
   | set_pace(Pace)
@@ -40,13 +40,13 @@ pub live holds_time = @shows_help or @shows_chronicle
 
 // A key that's held down is one choice, and not many.
 pub fn press(key: KeyEvent) {
-  if key.repeat or picture.is_missing() { return }
+  if key.repeat or gpu_status.is_missing() { return }
   match @listener.press(key, commands) else return {
-    :set_pace(pace) => visit.set_pace(pace)
-    :call_rain => visit.call_rain()
-    :drop_pebble => visit.drop_pebble_in_middle()
-    :plant_tree => visit.plant_tree_anywhere()
-    :follow_water => visit.toggle_following()
+    :set_pace(pace) => stage.set_pace(pace)
+    :call_rain => stage.call_rain()
+    :drop_pebble => stage.drop_pebble_in_middle()
+    :plant_tree => stage.plant_tree_anywhere()
+    :follow_water => stage.toggle_following()
     :show_chronicle => @shows_chronicle = true
     :show_help => @shows_help = true
   }
@@ -65,16 +65,16 @@ pub view Ledges() {
 
 // A carving goes by what it looks like until the water has shown what it is.
 view Ledge(carving: Carving) {
-  live first_day = visit.world.timeline.well.first_whole_on(carving)
-  live is_whole = visit.world.timeline.whole() == carving
-  live is_awaited = visit.world.timeline.awaited == carving
+  live first_day = stage.world.timeline.well.first_whole_on(carving)
+  live is_whole = stage.world.timeline.whole() == carving
+  live is_awaited = stage.world.timeline.awaited == carving
 
   <li>
     <button
       class="plain"
       class.whole={@is_whole}
       aria-pressed={@is_awaited}
-      on.click={visit.wait_for(carving)}
+      on.click={stage.wait_for(carving)}
     >
       if @first_day is some(day) {
         <b>{carving.whole}</b>
@@ -87,12 +87,12 @@ view Ledge(carving: Carving) {
 }
 
 pub view Almanac() {
-  live year = year_of(visit.world.timeline.well.day) + 1
-  live season = Text(seasons.name(visit.world.timeline.well))
-  live depth = visit.world.timeline.level().to_fixed(1)
-  live is_past = visit.world.timeline.is_past()
-  live pace: Pace? = if visit.world.timeline.awaited is none {
-    visit.world.timeline.pace
+  live year = year_of(stage.world.timeline.well.day) + 1
+  live season = Text(seasons.name(stage.world.timeline.well))
+  live depth = stage.world.timeline.level().to_fixed(1)
+  live is_past = stage.world.timeline.is_past()
+  live pace: Pace? = if stage.world.timeline.awaited is none {
+    stage.world.timeline.pace
   } else {
     none
   }
@@ -101,20 +101,20 @@ pub view Almanac() {
     if @is_past {
       <div class="past">
         <span role="status">"This is the past."</span>
-        <button on.click={visit.return_to_present()}>"Return to the present"</button>
+        <button on.click={stage.return_to_present()}>"Return to the present"</button>
       </div>
     }
     <h2>"Year {@year}"</h2>
     <p>"{@season} · {@depth} m of water"</p>
     <div class="segmented" role="group" aria-label="Pace">
       for choice in Pace.all {
-        <button aria-pressed={@pace == choice} on.click={visit.set_pace(choice)}>
+        <button aria-pressed={@pace == choice} on.click={stage.set_pace(choice)}>
           {choice.label}
         </button>
       }
     </div>
     <div class="row">
-      <button on.click={visit.call_rain()}><Icon name={icons.cloud_rain}/>"Call the rain"</button>
+      <button on.click={stage.call_rain()}><Icon name={icons.cloud_rain}/>"Call the rain"</button>
       <button on.click={@shows_chronicle = true}>
         <Icon name={icons.scroll_text}/>
         "Chronicle"
@@ -123,8 +123,8 @@ pub view Almanac() {
         class="icon"
         aria-label="Follow the water"
         data-tip="Follow the water"
-        aria-pressed={visit.world.follows_water}
-        on.click={visit.toggle_following()}
+        aria-pressed={stage.world.follows_water}
+        on.click={stage.toggle_following()}
       >
         <Icon name={icons.eye}/>
       </button>
@@ -153,11 +153,11 @@ fn may_replace_kept_well() -> Bool {
   )
 
   // The question outlasts the help if the GPU goes.
-  is_confirmed and not picture.is_missing()
+  is_confirmed and not gpu_status.is_missing()
 }
 
 view Help() {
-  live seed = visit.world.timeline.well.climate.seed
+  live seed = stage.world.timeline.well.climate.seed
 
   <dialog.Dialog aria-label="About this well" on.close={@shows_help = false}>
     <h2 tabindex="-1" autofocus>"Well number {@seed}"</h2>
@@ -176,7 +176,7 @@ view Help() {
         <button
           on.click={
             if not await may_replace_kept_well() { return }
-            visit.keep_well()
+            stage.keep_well()
             @shows_help = false
           }
         >
@@ -186,7 +186,7 @@ view Help() {
       <button
         on.click={
           if not await may_replace_kept_well() { return }
-          visit.find_another_well()
+          stage.find_another_well()
           @shows_help = false
         }
       >

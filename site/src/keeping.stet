@@ -15,6 +15,7 @@ var last_seen: Text? = none
 var is_displaced = false
 var has_warned = false
 
+// A tab begins as a visit if its address chooses a well, and becomes one if another takes its well.
 pub live is_visit = @turn is none
 
 // This tab is probably hidden when it loses the well, so the notice waits to be read.
@@ -59,7 +60,7 @@ pub fn save(history: History) {
     @last_seen = text
 
     // A reload has to come back to this well, and not to the visit that it began as.
-    if address.is_visit(Window.address()) { router.replace("/") }
+    if address.chooses_well(Window.address()) { router.replace("/") }
   } else if not @has_warned {
     @has_warned = true
     toasts.show("This browser can't keep the well.", duration: 0s)

@@ -174,14 +174,14 @@ type Whims = List<(Whim, u8)> where it.size <= 12
 
 // `steps_whole` has how many steps each carving stayed whole when it was first seen, counting only
 // those before the viewer chose to move on from it.
-data Visit {
+data Viewer {
   timeline: Timeline,
   steps_whole: [Int; 7] = [0; 7],
   has_moved_on: [Bool; 7] = [false; 7],
 }
 
 // This goes by the height of the water on the screen, and not by what the timeline says it honors.
-fn Visit.new_carving(self) -> Carving? {
+fn Viewer.new_carving(self) -> Carving? {
   Carving.all.first_where(carving => {
     @timeline.well.first_whole_on(carving) == @timeline.well.day
       and @timeline.fraction == 0
@@ -189,12 +189,12 @@ fn Visit.new_carving(self) -> Carving? {
   })
 }
 
-fn Visit.step(edit self) {
+fn Viewer.step(edit self) {
   @timeline.advance(0.1)
   if @new_carving() is some(carving) { @steps_whole[Int(carving)] += 1 }
 }
 
-fn Visit.act(edit self, whim: Whim) {
+fn Viewer.act(edit self, whim: Whim) {
   if @new_carving() is some(carving) {
     moves_on = match whim {
       :set_pace(pace) => pace is :flowing | :hurrying
@@ -217,15 +217,15 @@ test "time rests at each new carving on the way to another, even if the rain is 
   calls_rain: Bool,
 ) {
   set_time_limit(2m)
-  var visit = Visit { timeline: Timeline(seed, 0) }
-  visit.act(:wait_for(:cranes))
+  var viewer = Viewer { timeline: Timeline(seed, 0) }
+  viewer.act(:wait_for(:cranes))
   for _ in 0..3000 {
-    if calls_rain { visit.act(:call_shower) }
-    visit.step()
+    if calls_rain { viewer.act(:call_shower) }
+    viewer.step()
   }
 
   // The cranes end the wait with a pause, so they may stay for longer.
-  expect visit.steps_whole[..6].all(steps => 70 <= steps <= 71) and visit.steps_whole[6] >= 70
+  expect viewer.steps_whole[..6].all(steps => 70 <= steps <= 71) and viewer.steps_whole[6] >= 70
 }
 
 test "whatever the viewer does, each new carving stays for seven seconds, or until they move on" (
@@ -233,17 +233,17 @@ test "whatever the viewer does, each new carving stays for seven seconds, or unt
   whims: Whims,
 ) {
   set_time_limit(2m)
-  var visit = Visit { timeline: Timeline(seed, 0) }
+  var viewer = Viewer { timeline: Timeline(seed, 0) }
   for (whim, steps) in whims {
-    visit.act(whim)
-    for _ in 0..steps { visit.step() }
+    viewer.act(whim)
+    for _ in 0..steps { viewer.step() }
   }
 
-  visit.act(:wait_for(:cranes))
-  for _ in 0..3000 { visit.step() }
-  expect visit.timeline.whole() == :cranes and visit.timeline.pace == :paused
-  for index, steps in visit.steps_whole {
-    expect steps >= if visit.has_moved_on[index] { 1 } else { 70 }
+  viewer.act(:wait_for(:cranes))
+  for _ in 0..3000 { viewer.step() }
+  expect viewer.timeline.whole() == :cranes and viewer.timeline.pace == :paused
+  for index, steps in viewer.steps_whole {
+    expect steps >= if viewer.has_moved_on[index] { 1 } else { 70 }
   }
 }
 
@@ -254,10 +254,10 @@ test "each carving gets its seven seconds, whether the well opens on its first d
   set_time_limit(2m)
   day = Timeline(seed, 46 * 360).well.first_whole_on(carving) else panic("it's never whole")
   for opened in [day - 1, day] {
-    var visit = Visit { timeline: Timeline(seed, opened) }
-    for _ in 0..300 { visit.step() }
-    expect 69 <= visit.steps_whole[Int(carving)] <= 71
-    expect visit.timeline.well.day > day and visit.timeline.pace == :flowing
+    var viewer = Viewer { timeline: Timeline(seed, opened) }
+    for _ in 0..300 { viewer.step() }
+    expect 69 <= viewer.steps_whole[Int(carving)] <= 71
+    expect viewer.timeline.well.day > day and viewer.timeline.pace == :flowing
   }
 }
 

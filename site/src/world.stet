@@ -63,7 +63,7 @@ pub fn World.toggle_following(edit self) {
 // A viewer who takes the camera is no longer following the water.
 pub fn World.move_camera(edit self, motion: Motion) {
   @follows_water = false
-  @camera.follow(motion)
+  @camera.move_by_hand(motion)
 }
 
 pub fn World.drop_pebble(edit self, at: Vec2) {

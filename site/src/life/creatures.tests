@@ -83,7 +83,7 @@ fn longest_leap(carving: Carving, time: F32, awake: F32) -> F32 {
   longest
 }
 
-test "cranes that wake 73 seconds into a visit fly from the wall without a leap" {
+test "cranes that wake 73 seconds after the page opens fly from the wall without a leap" {
   for frame in 1..350 {
     awake = F32(frame) / 50
     expect longest_leap(:cranes, 73 + awake, awake) < 0.5

@@ -3,9 +3,9 @@ import shading { Vec2, vec2 }
 import extra/gestures { Motion }
 import widgets/toasts
 import ./address
+import ./gpu_status
 import ./keeping
 import ./layout { ground }
-import ./picture
 import ./rules/calendar { Day }
 import ./rules/carvings { Carving }
 import ./seasons
@@ -20,7 +20,7 @@ pub var world = world_at(Window.address())
 var warming_up: F32 = 0.1
 
 fn world_at(opened: Str) -> World {
-  if not address.is_visit(opened) and keeping.kept_well() is some(history) {
+  if not address.chooses_well(opened) and keeping.kept_well() is some(history) {
     return World.around(Timeline.resume(history))
   }
 
@@ -29,7 +29,7 @@ fn world_at(opened: Str) -> World {
 
 // A shower or a tree is saved at once, and the days twice a second.
 task keep_saving {
-  if not address.is_visit(Window.address()) { keeping.begin(@world.timeline.history) }
+  if not address.chooses_well(Window.address()) { keeping.begin(@world.timeline.history) }
   loop {
     await sleep(500ms)
     save()
@@ -84,7 +84,7 @@ pub fn return_to_present() { go_to(@world.timeline.history.present) }
 
 // x and y are in the window's pixels.
 pub fn tap(x: F64, y: F64) {
-  if not picture.is_shown() { return }
+  if not gpu_status.is_shown() { return }
   at = @world.camera.place_under(x, y)
   match touch.target_at(at, @world.timeline.level()) {
     :sky => call_rain()
@@ -103,7 +103,7 @@ pub fn plant_tree_anywhere() {
 }
 
 fn plant_tree(at: Vec2) {
-  if not picture.is_shown() { return }
+  if not gpu_status.is_shown() { return }
   if @world.plant_tree(at) { return save() }
   if @world.timeline.is_past() {
     toasts.show(already_lived)
@@ -113,7 +113,7 @@ fn plant_tree(at: Vec2) {
 }
 
 pub fn move_camera(motion: Motion) {
-  if not picture.is_missing() { @world.move_camera(motion) }
+  if not gpu_status.is_missing() { @world.move_camera(motion) }
 }
 
 pub fn toggle_following() { @world.toggle_following() }
@@ -123,7 +123,7 @@ pub fn set_pace(pace: Pace) { @world.timeline.set_pace(pace) }
 pub fn wait_for(carving: Carving) { @world.timeline.wait_for(carving) }
 
 pub fn call_rain() {
-  if not picture.is_shown() { return }
+  if not gpu_status.is_shown() { return }
   if @world.timeline.call_shower() { return save() }
   if @world.timeline.is_past() {
     toasts.show(already_lived)
