@@ -51,6 +51,7 @@ main:has(dialog) .toast { visibility: hidden; } /* They would lie over its words
 /* A small window has smaller words, and only the latest caption, to leave room for the carvings. */
 @media (max-width: 760px), (max-height: 520px) {
   .ledges p, .ledges small, .toast:not(:first-child) { display: none; }
+  :root:has(.toast) { --captions: full; } /* captions.stet reads this, and leaves out the welcome. */
   .ledges h1 { max-width: 9rem; font-size: 1rem; }
   .ledges button { padding-block: 0; font-size: 0.85rem; }
   .almanac { right: 0.75rem; max-width: 40vw; text-align: end; }

@@ -18,22 +18,8 @@ import ./timeline { Timeline }
 claim before Timeline.call_shower(_) { gpu_status.is_shown() returned true }
 claim before Timeline.plant(_, _, _) { gpu_status.is_shown() returned true }
 
-// This is as style.css has it.
-const small_window = "(max-width: 760px), (max-height: 520px)"
-
 var screen: HTMLCanvasElement? = none
 var pointers = gestures.Pointers()
-
-task welcome {
-  run while gpu_status.is_shown()
-
-  await sleep(1s)
-  await next_draw()
-
-  // A small window shows only the latest caption, so there this would take another's place.
-  if Window.matches_media(small_window) and not Window.find(".toast", "").is_empty() { return }
-  toasts.show("Touch the sky, the water, a field or a carving.")
-}
 
 task play {
   run while gpu_status.is_shown() and @screen is some(canvas)

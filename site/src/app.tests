@@ -161,22 +161,6 @@ test "after a phone is turned, a touch in the middle finds the carving that was 
   expect tab.texts(css(".ledges [aria-pressed=true] b")) == ["Turtles"]
 }
 
-test "a carving is named, dated and announced once it has been whole" {
-  set_time_limit(20m)
-  tab = open_well("/?seed=1", is_drawn: false)
-  tab.resize(1000, 600)
-  expect almanac(tab) == ["Year 1", "Summer · 8.7 m of water"]
-  expect carving_names(tab) == "Sails? Sprouts? Scallops? Fans? Ridges? Mounds? Thorns?"
-
-  tab.click("Ridges?")
-  wait(9s)
-  expect tab.is_visible("The ridges become fish.")
-  expect almanac(tab) == ["Year 1", "Monsoon · 9.6 m of water"]
-  expect carving_names(tab) == "Sails? Sprouts? Scallops? Fans? Fish Mounds? Thorns?"
-  expect tab.texts(css(".whole small")) == ["year 1"]
-  expect tab.attribute("Pause", "aria-pressed") == "true"
-}
-
 test "on the way to the cranes, the fish get their seven seconds, though the rain is called" {
   set_time_limit(20m)
   tab = open_well("/?seed=1", is_drawn: false)
@@ -298,25 +282,6 @@ test "no cloud answers in the drought, but another well can be found" {
   expect tab.is_visible("Well number 1")
   tab.click("Find another well")
   expect almanac(tab) == ["Year 1", "Summer · 8.7 m of water"]
-}
-
-test "a shower that's refused at a good harvest isn't blamed on a drought that hasn't come" {
-  set_time_limit(20m)
-  tab = open_well("/?seed=1&day=5700", is_drawn: false)
-  expect almanac(tab) == ["Year 16", "Harvest · 15.9 m of water"]
-  tab.click("Call the rain")
-  expect tab.is_visible("No cloud answers. A drought is coming.")
-}
-
-test "whenever no cloud answers, the caption and the almanac agree on whether it's the drought" {
-  set_time_limit(20m)
-  tab = open_well("/?seed=1", is_drawn: false)
-  for day in 15 * 360 + 275..17 * 360 + 165 by 60 {
-    tab.visit("/?seed=1&day={day}")
-    tab.click("Call the rain")
-    expect tab.has_text(css(".toast"), "No cloud answers.")
-    expect tab.has_text(css(".toast"), "is the drought") == almanac(tab)[1].contains("drought")
-  }
 }
 
 test "in fifty years, the banyan spreads over what was sky" {

@@ -76,6 +76,9 @@ pub fn bright_lines(colors: [TestColor]) -> Int {
 
 pub fn almanac(tab: BrowserTab) -> List<Text> { tab.texts(css(".almanac h2, .almanac p")) }
 
+// The whole carving, with the season and the depth.
+pub fn moment(tab: BrowserTab) -> Text { tab.texts(css(".whole b, .almanac p")).join(" | ") }
+
 pub fn carving_names(tab: BrowserTab) -> Text { tab.texts(css(".ledges b, .ledges i")).join(" ") }
 
 // This is right to two frames either way.

@@ -1,6 +1,6 @@
-import test_tabs { BrowserTab, becomes_true, css, role, wait }
+import test_tabs { becomes_true, css, role, wait }
 import ./looking {
-  almanac, bright_lines, carving_names, difference, entry, entry_for, go_back, is_paused, open_kept,
+  almanac, bright_lines, carving_names, difference, entry, entry_for, go_back, is_paused,
   open_undrawn, open_well, row, skip, touch, visit_paused,
 }
 
@@ -71,17 +71,6 @@ test "the button, R and the sky each bring the thirty days of rain that the help
   }
 }
 
-test "a cloud answers on the day before the drought, and none on its first day" {
-  set_time_limit(20m)
-  tab = open_undrawn()
-  tab.visit("/?seed=7&day=6034")
-  tab.press("r")
-  expect tab.count(css(".toast")) == 0
-  tab.visit("/?seed=7&day=6035")
-  tab.press("r")
-  expect tab.is_visible("No cloud answers. A drought is coming.")
-}
-
 test "before the present, the rain and planting are refused, and a tree waits for its day" {
   set_time_limit(20m)
   tab = open_well("/?seed=7&day=1000", is_drawn: false)
@@ -129,83 +118,6 @@ test "before the present, the rain and planting are refused, and a tree waits fo
   for index, bare in row(tab, 7.0, 27.7, 20) { expect difference(bare, where_planted[index]) < 4 }
 }
 
-const fish_caption = "The ridges become fish."
-
-// The whole carving, with the season and the depth.
-fn moment(tab: BrowserTab) -> Text { tab.texts(css(".whole b, .almanac p")).join(" | ") }
-
-test "a well that opens on a carving's first day rests for it, with its caption, and then flows" {
-  set_time_limit(20m)
-  tab = open_undrawn()
-  for (address, name, told) in [
-    ("/?seed=7&day=227", "Fish", fish_caption),
-    ("/?seed=7&day=277", "Lotuses", "The fans open into lotuses."),
-    ("/?seed=7&day=12130", "Cranes", "Once in a lifetime, the sails are cranes in flight."),
-    ("/", "Fish", fish_caption),
-  ] {
-    if address == "/" { open_kept(tab, 227) }
-    tab.visit(address)
-    opened = moment(tab)
-    wait(6800ms)
-    expect opened.starts_with(name) and moment(tab) == opened and tab.is_visible(told)
-
-    // Nothing shows that the cranes' rest is over until their flood ends, ten days later.
-    wait(if name == "Cranes" { 4s } else { 600ms })
-    expect moment(tab) != opened and not tab.is_visible(told)
-    expect tab.attribute("Flow", "aria-pressed") == "true"
-  }
-}
-
-test "a well that opens on a carving's later day has no long rest, and no caption but the welcome" {
-  set_time_limit(20m)
-  tab = open_undrawn()
-  for (day, name) in [(437, "Fish"), (12_131, "Cranes")] {
-    tab.visit("/?seed=7&day={day}")
-    opened = moment(tab)
-    wait(4s)
-    expect opened.starts_with(name) and moment(tab) != opened
-    expect tab.texts(css(".toast")) == ["Touch the sky, the water, a field or a carving. ×"]
-  }
-}
-
-test "on a phone, the welcome doesn't take the place of a caption from the page's first second" {
-  set_time_limit(20m)
-  tab = open_undrawn(is_phone: true)
-  for (day, key, told, seconds) in [
-    (226, "", fish_caption, 7),
-    (227, "", fish_caption, 7),
-    (6035, "r", "No cloud answers. A drought is coming.", 5),
-  ] {
-    tab.visit("/?seed=7&day={day}")
-    if key != "" { tab.press(key) }
-    expect becomes_true(1s, () => tab.is_visible(told))
-    for _ in 1..seconds * 2 {
-      wait(500ms)
-      expect tab.is_visible(told)
-    }
-
-    wait(300ms)
-    expect tab.is_visible(told)
-  }
-}
-
-// A hidden tab stands in for a first visit, which has no frames while its shaders compile.
-test "a stall in the page's first frames takes nothing from the caption that it opens with" {
-  set_time_limit(20m)
-  tab = open_undrawn(is_phone: true)
-  tab.set_frame_rate(60)
-  tab.visit("/?seed=7&day=227")
-  wait(60ms)
-  tab.hide()
-  wait(4s)
-  tab.set_frame_rate(10)
-  tab.show()
-  wait(200ms)
-  expect tab.is_visible(fish_caption)
-  wait(6500ms)
-  expect tab.is_visible(fish_caption) and tab.texts(css(".whole b")) == ["Fish"]
-}
-
 test "in the drought no cloud answers, but a tree is still planted, and the well stays paused" {
   set_time_limit(20m)
   tab = open_undrawn()
@@ -215,38 +127,6 @@ test "in the drought no cloud answers, but a tree is still planted, and the well
   tab.press("c")
   expect entry(tab)
     == "Year 18 | 7.7 to 18.6 m of water | The monsoon failed | No rain called | You planted 1 tree | Fish | Lotuses | Butterflies"
-}
-
-test "with the fields full, a tree is refused in the past as lived, and in the present for want of room" {
-  set_time_limit(20m)
-  tab = open_undrawn()
-  visit_paused(tab, "/?seed=7&day=1100")
-  for _ in 0..18 { tab.press("t") }
-  go_back(tab, 1)
-  tab.press("t")
-  expect tab.texts(css(".toast")) == ["That day has been lived. ×"]
-  tab.click("Return to the present")
-  tab.press("t")
-  expect tab.is_visible("The fields have no room for another tree.")
-  tab.press("c")
-  expect entry_for(tab, 4).contains("You planted 18 trees")
-}
-
-test "a carving that's whole has no second caption on a return to the present, or when it's chosen" {
-  set_time_limit(20m)
-  tab = open_undrawn()
-  visit_paused(tab, "/?seed=7&day=227")
-  wait(8s)
-  go_back(tab, 1)
-  wait(1s)
-  tab.click("Return to the present")
-  wait(1s)
-  expect moment(tab) == "Fish | Monsoon · 9.6 m of water" and is_paused(tab)
-  expect tab.count(css(".toast")) == 0
-
-  tab.click(css(".whole b"))
-  wait(1s)
-  expect tab.count(css(".toast")) == 0
 }
 
 test "a zoom outlasts going to a carving, and another well begins with the whole picture" {
@@ -262,26 +142,4 @@ test "a zoom outlasts going to a carving, and another well begins with the whole
   tab.click("Find another well")
   expect tab.count(css("dialog")) == 0 and tab.is_disabled("Zoom out") and tab.address() == "/"
   expect almanac(tab)[0] == "Year 1" and tab.attribute("Flow", "aria-pressed") == "true"
-}
-
-const welcome = "Touch the sky, the water, a field or a carving."
-
-test "the welcome is left out only of a small window, and only while a caption or notice is up" {
-  set_time_limit(20m)
-  tab = open_undrawn()
-  for (width, height, is_small) in [(760, 700, true), (761, 520, true), (761, 521, false)] {
-    tab.resize(width, height)
-    for up in ["nothing", "caption", "notice", "dismissed notice"] {
-      tab.visit("/?seed=7&day=6035")
-      if up == "caption" { tab.press("r") }
-      if up.ends_with("notice") {
-        tab.store(:local, "well", "nonsense")
-        tab.visit("/")
-      }
-
-      if up == "dismissed notice" { tab.click("Dismiss") }
-      wait(1500ms)
-      expect tab.is_visible(welcome) == not (is_small and up is "caption" | "notice")
-    }
-  }
 }
