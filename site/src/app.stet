@@ -6,6 +6,7 @@ import extra/zoomable/buttons
 import widgets/dialog
 import widgets/toasts
 import widgets/tooltips
+import ./autosave  // This starts its tasks.
 import ./camera { closest_scale }
 import ./controls
 import ./double_taps

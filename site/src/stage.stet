@@ -1,47 +1,17 @@
 // The world that this page is showing, and what the viewer can do to it.
 import shading { Vec2, vec2 }
 import extra/gestures { Motion }
-import ./address
 import ./captions
 import ./gpu_status
 import ./keeping
 import ./layout { ground }
+import ./opening
 import ./rules/calendar { Day }
 import ./rules/carvings { Carving }
-import ./timeline { Pace, Timeline }
+import ./timeline { Pace }
 import ./touch
-import ./world { World }
 
-pub var world = world_at(Window.address())
-
-fn world_at(opened: Str) -> World {
-  if not address.chooses_well(opened) and keeping.kept_well() is some(history) {
-    return World.around(Timeline.resume(history))
-  }
-
-  World(address.seed_in(opened) else random_seed(), address.day_in(opened))
-}
-
-// A shower or a tree is saved at once, and the days twice a second.
-task keep_saving {
-  if not address.chooses_well(Window.address()) { keeping.begin(@world.timeline.history) }
-  loop {
-    await sleep(500ms)
-    save()
-  }
-}
-
-// This covers leaving the page, and finds out at once if another tab has taken the well.
-task save_on_events {
-  loop {
-    await Window.wait_for(["pagehide", "visibilitychange", "storage"])
-    save()
-  }
-}
-
-fn save() { keeping.save(@world.timeline.history) }
-
-fn random_seed() -> u32 { u32(Random.below(100_000)) }
+pub var world = opening.world_at(Window.address())
 
 pub fn step(seconds: F32, holds_time: Bool) {
   (width, height) = Window.size()
@@ -82,7 +52,11 @@ pub fn plant_tree_anywhere() {
 
 fn plant_tree(at: Vec2) {
   if not gpu_status.is_shown() { return }
-  if @world.plant_tree(at) { save() } else { captions.explain_refused_tree(@world.timeline) }
+  if @world.plant_tree(at) {
+    keeping.save(@world.timeline.history)
+  } else {
+    captions.explain_refused_tree(@world.timeline)
+  }
 }
 
 pub fn move_camera(motion: Motion) {
@@ -98,7 +72,7 @@ pub fn wait_for(carving: Carving) { @world.timeline.wait_for(carving) }
 pub fn call_rain() {
   if not gpu_status.is_shown() { return }
   if @world.timeline.call_shower() {
-    save()
+    keeping.save(@world.timeline.history)
   } else {
     captions.explain_refused_rain(@world.timeline)
   }
@@ -110,6 +84,6 @@ pub fn keep_well() {
 }
 
 pub fn find_another_well() {
-  @world = World(random_seed(), 0)
+  @world = opening.new_world()
   keeping.take_up(@world.timeline.history)
 }
