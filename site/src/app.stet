@@ -16,14 +16,14 @@ import ./stage
 import ./timeline { Timeline }
 
 // The rain is called, or a tree planted, only in a well that's on the screen.
-claim before Timeline.call_shower(_) { gpu_status.is_shown() returned true }
-claim before Timeline.plant(_, _, _) { gpu_status.is_shown() returned true }
+claim before Timeline.call_shower(_) { gpu_status.now() returned :ready }
+claim before Timeline.plant(_, _, _) { gpu_status.now() returned :ready }
 
 var screen: HTMLCanvasElement? = none
 var pointers = gestures.Pointers()
 
 task play {
-  run while gpu_status.is_shown() and @screen is some(canvas)
+  run while gpu_status.now() == :ready and @screen is some(canvas)
 
   artist = Painter()
   var last_frame = await Window.next_frame()
@@ -42,17 +42,21 @@ task play {
 fn steer(key: KeyEvent) {
   (width, height) = Window.size()
   for_picture = KeyEvent { ..key, target_is_self: true }
-  stage.move_camera(gestures.key(for_picture, F64(width), F64(height)) else return)
+  motion = gestures.key(for_picture, F64(width), F64(height)) else return
+  stage.perform(:move_camera(motion))
 }
 
 view Page() {
+  // The buttons and their shortcuts come and go together.
+  live has_controls = gpu_status.now() != :missing
+
   <main
     class="dark"
     on.mount={double_taps.drop_stray_clicks(element)}
     on.pointerdown={double_taps.press(event)}
     on.pointerup={double_taps.lift(event)}
     on.keydown={
-      controls.press(event)
+      if @has_controls { controls.press(event) }
       steer(event)
     }
   >
@@ -61,19 +65,23 @@ view Page() {
       aria-label="A sandstone stepwell, cut open among fields. Half a picture is carved along each ledge, and the water's reflection completes it."
       on.mount={@screen = element}
       on.pointerdown={if event.button == 0 { @pointers.press(event) }}
-      on.pointermove={if @pointers.move(event) is some(motion) { stage.move_camera(motion) }}
+      on.pointermove={
+        if @pointers.move(event) is some(motion) { stage.perform(:move_camera(motion)) }
+      }
       on.pointerup={
-        if @pointers.lift(event) and not double_taps.is_stray(event) { stage.tap(event.x, event.y) }
+        if @pointers.lift(event) and not double_taps.is_stray(event) {
+          stage.perform(:tap(event.x, event.y))
+        }
       }
       on.pointercancel={@pointers.cancel(event)}
-      on.wheel.prevent={stage.move_camera(gestures.wheel(event, always_zooms: true))}
+      on.wheel.prevent={stage.perform(:move_camera(gestures.wheel(event, always_zooms: true)))}
     ></canvas>
-    if gpu_status.is_missing() {
-      <p class="alert no-gpu">"This page needs WebGPU."</p>
-    } else {
+    if @has_controls {
       <controls.Ledges/>
       <controls.Almanac/>
       <ZoomButtons/>
+    } else {
+      <p class="alert no-gpu">"This page needs WebGPU."</p>
     }
     <dialog.ConfirmDialog/>
     <toasts.ToastList/>
@@ -86,7 +94,8 @@ view ZoomButtons() {
 
   fn zoom_by(factor: F64) {
     (width, height) = Window.size()
-    stage.move_camera(gestures.Motion { x: F64(width) / 2.0, y: F64(height) / 2.0, scale: factor })
+    motion = gestures.Motion { x: F64(width) / 2.0, y: F64(height) / 2.0, scale: factor }
+    stage.perform(:move_camera(motion))
   }
 
   <div class="zoom">

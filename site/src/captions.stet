@@ -10,7 +10,7 @@ import ./timeline { Timeline }
 // ## The welcome
 
 task welcome {
-  run while gpu_status.is_shown()
+  run while gpu_status.now() == :ready
 
   await sleep(1s)
   await next_draw()

@@ -209,7 +209,7 @@ view Entry(year: Year, has_called_rain: Bool, trees: Int) {
 // The days of a year that the viewer can go to.
 view Days(year: Year, on.leave) {
   fn go_to(day: Day, carving: Carving?) {
-    stage.go_to(day, carving: carving)
+    stage.perform(:go_to(day, carving))
     on.leave()
   }
 

@@ -2,8 +2,8 @@
 import icons { Icon }
 import widgets/dialog
 import widgets/shortcuts { Command }
+import ./actions { Action }
 import ./chart
-import ./gpu_status
 import ./keeping
 import ./rules/calendar { year_of }
 import ./rules/carvings { Carving }
@@ -11,24 +11,17 @@ import ./seasons
 import ./stage
 import ./timeline { Pace }
 
-type Action =
-  | set_pace(Pace)
-  | call_rain
-  | drop_pebble
-  | plant_tree
-  | follow_water
-  | show_chronicle
-  | show_help
+type Shortcut = perform(Action) | show_chronicle | show_help
 
-const commands: List<Command<Action>> = [
-  Command { id: :set_pace(:paused), label: "Pause", keys: "1" },
-  Command { id: :set_pace(:lingering), label: "Linger", keys: "2" },
-  Command { id: :set_pace(:flowing), label: "Flow", keys: "3" },
-  Command { id: :set_pace(:hurrying), label: "Hurry", keys: "4" },
-  Command { id: :call_rain, label: "Call the rain", keys: "r" },
-  Command { id: :drop_pebble, label: "Drop a pebble", keys: "p" },
-  Command { id: :plant_tree, label: "Plant a tree", keys: "t" },
-  Command { id: :follow_water, label: "Follow the water", keys: "f" },
+const commands: List<Command<Shortcut>> = [
+  Command { id: :perform(:set_pace(:paused)), label: "Pause", keys: "1" },
+  Command { id: :perform(:set_pace(:lingering)), label: "Linger", keys: "2" },
+  Command { id: :perform(:set_pace(:flowing)), label: "Flow", keys: "3" },
+  Command { id: :perform(:set_pace(:hurrying)), label: "Hurry", keys: "4" },
+  Command { id: :perform(:call_rain), label: "Call the rain", keys: "r" },
+  Command { id: :perform(:drop_pebble), label: "Drop a pebble", keys: "p" },
+  Command { id: :perform(:plant_tree), label: "Plant a tree", keys: "t" },
+  Command { id: :perform(:toggle_following), label: "Follow the water", keys: "f" },
   Command { id: :show_chronicle, label: "Chronicle", keys: "c" },
   Command { id: :show_help, label: "About the well", keys: "?" },
 ]
@@ -40,13 +33,9 @@ pub live holds_time = @shows_help or @shows_chronicle
 
 // A key that's held down is one choice, and not many.
 pub fn press(key: KeyEvent) {
-  if key.repeat or gpu_status.is_missing() { return }
+  if key.repeat { return }
   match @listener.press(key, commands) else return {
-    :set_pace(pace) => stage.set_pace(pace)
-    :call_rain => stage.call_rain()
-    :drop_pebble => stage.drop_pebble_in_middle()
-    :plant_tree => stage.plant_tree_anywhere()
-    :follow_water => stage.toggle_following()
+    :perform(action) => stage.perform(action)
     :show_chronicle => @shows_chronicle = true
     :show_help => @shows_help = true
   }
@@ -74,7 +63,7 @@ view Ledge(carving: Carving) {
       class="plain"
       class.whole={@is_whole}
       aria-pressed={@is_awaited}
-      on.click={stage.wait_for(carving)}
+      on.click={stage.perform(:wait_for(carving))}
     >
       if @first_day is some(day) {
         <b>{carving.whole}</b>
@@ -101,20 +90,22 @@ pub view Almanac() {
     if @is_past {
       <div class="past">
         <span role="status">"This is the past."</span>
-        <button on.click={stage.return_to_present()}>"Return to the present"</button>
+        <button on.click={stage.perform(:return_to_present)}>"Return to the present"</button>
       </div>
     }
     <h2>"Year {@year}"</h2>
     <p>"{@season} · {@depth} m of water"</p>
     <div class="segmented" role="group" aria-label="Pace">
       for choice in Pace.all {
-        <button aria-pressed={@pace == choice} on.click={stage.set_pace(choice)}>
+        <button aria-pressed={@pace == choice} on.click={stage.perform(:set_pace(choice))}>
           {choice.label}
         </button>
       }
     </div>
     <div class="row">
-      <button on.click={stage.call_rain()}><Icon name={icons.cloud_rain}/>"Call the rain"</button>
+      <button on.click={stage.perform(:call_rain)}>
+        <Icon name={icons.cloud_rain}/>"Call the rain"
+      </button>
       <button on.click={@shows_chronicle = true}>
         <Icon name={icons.scroll_text}/>
         "Chronicle"
@@ -124,7 +115,7 @@ pub view Almanac() {
         aria-label="Follow the water"
         data-tip="Follow the water"
         aria-pressed={stage.world.follows_water}
-        on.click={stage.toggle_following()}
+        on.click={stage.perform(:toggle_following)}
       >
         <Icon name={icons.eye}/>
       </button>
@@ -142,18 +133,21 @@ pub view Almanac() {
   if @shows_chronicle { <chart.Chronicle on.close={@shows_chronicle = false}/> }
 }
 
+// The question outlasts the help if the GPU goes. Its answer then does nothing, and the help comes
+// back with the picture.
+fn replace_kept_well(action: Action) {
+  if await may_replace_kept_well() and stage.attempt(action) { @shows_help = false }
+}
+
 // The help stays open behind the question, and so goes on holding time.
 fn may_replace_kept_well() -> Bool {
   kept = keeping.kept_well() else return true
-  is_confirmed = await dialog.confirm(
+  await dialog.confirm(
     "Replace the kept well?",
     detail: "Well number {kept.seed} has reached year {year_of(kept.present) + 1}. Its chronicle, showers and trees will be lost.",
     accept: "Replace it",
     is_destructive: true,
   )
-
-  // The question outlasts the help if the GPU goes.
-  is_confirmed and not gpu_status.is_missing()
 }
 
 view Help() {
@@ -173,25 +167,9 @@ view Help() {
     <shortcuts.Sheet commands={commands}/>
     <footer>
       if keeping.is_visit {
-        <button
-          on.click={
-            if not await may_replace_kept_well() { return }
-            stage.keep_well()
-            @shows_help = false
-          }
-        >
-          "Keep this well"
-        </button>
+        <button on.click={await replace_kept_well(:keep_well)}>"Keep this well"</button>
       }
-      <button
-        on.click={
-          if not await may_replace_kept_well() { return }
-          stage.find_another_well()
-          @shows_help = false
-        }
-      >
-        "Find another well"
-      </button>
+      <button on.click={await replace_kept_well(:find_another_well)}>"Find another well"</button>
       <button class="primary" on.click={@shows_help = false}>"Stay here"</button>
     </footer>
   </dialog.Dialog>

@@ -1,23 +1,24 @@
-// Whether there's a GPU to show the well with.
+// Whether there's a GPU to show the well with. actions.stet says what the viewer may do meanwhile.
 import gpu
 
-// This is none while one is being looked for, at first and just after one has been lost.
-var has_gpu: Bool? = none
+pub type GpuStatus =
+  | searching  // At first, and just after one is lost. The picture is blank, but has its controls.
+  | ready      // The picture is drawn.
+  | missing    // The page says that it needs WebGPU, in place of its controls.
+
+var status = GpuStatus.searching
+
+pub fn now() -> GpuStatus { @status }
 
 // A browser may take its GPU away, as after a long sleep, and then have none for a while.
 task find_gpu {
   loop {
-    @has_gpu = await gpu.start()
-    if @has_gpu == true {
+    @status = if await gpu.start() { :ready } else { :missing }
+    if @status == :ready {
       await gpu.lost()
-      @has_gpu = none
+      @status = :searching
     }
 
     await sleep(2s)
   }
 }
-
-pub fn is_shown() -> Bool { @has_gpu == true }
-
-// The page says so, in place of its buttons.
-pub fn is_missing() -> Bool { @has_gpu == false }

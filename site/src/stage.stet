@@ -1,14 +1,12 @@
-// The world that this page is showing, and what the viewer can do to it.
+// The world that the page is showing, whether it's the kept well or a visit. Only a frame or an
+// action changes it.
 import shading { Vec2, vec2 }
-import extra/gestures { Motion }
+import ./actions { Action }
 import ./captions
 import ./gpu_status
 import ./keeping
 import ./layout { ground }
 import ./opening
-import ./rules/calendar { Day }
-import ./rules/carvings { Carving }
-import ./timeline { Pace }
 import ./touch
 
 pub var world = opening.world_at(Window.address())
@@ -23,67 +21,57 @@ pub fn step(seconds: F32, holds_time: Bool) {
   captions.note_frame(seconds, before, @world.timeline.honored)
 }
 
-pub fn go_to(day: Day, carving: Carving? = none) {
-  @world.go_to(day, carving: carving)
-  if carving is some(whole) { captions.announce(whole) }
+pub fn perform(action: Action) { _ = attempt(action) }
+
+// Returns false, having done nothing, if the action isn't allowed for want of a GPU.
+pub fn attempt(action: Action) -> Bool {
+  if not action.is_allowed(gpu_status.now()) { return false }
+  match action {
+    :tap(x, y) => touch_at(@world.camera.place_under(x, y))
+    :call_rain => call_rain()
+    :plant_tree => plant_tree(somewhere_in_fields())
+    :drop_pebble => @world.drop_pebble(vec2(0, @world.timeline.level() / 2))
+    :move_camera(motion) => @world.move_camera(motion)
+    :toggle_following => @world.toggle_following()
+    :set_pace(pace) => @world.timeline.set_pace(pace)
+    :wait_for(carving) => @world.timeline.wait_for(carving)
+    :go_to(day, carving) => {
+      @world.go_to(day, carving: carving)
+      if carving is some(whole) { captions.announce(whole) }
+    }
+    :return_to_present => @world.go_to(@world.timeline.history.present)
+    :keep_well => {
+      keeping.take_up(@world.timeline.history)
+      if keeping.kept_well() == @world.timeline.history { captions.confirm_kept() }
+    }
+    :find_another_well => {
+      @world = opening.new_world()
+      keeping.take_up(@world.timeline.history)
+    }
+  }
+
+  true
 }
 
-pub fn return_to_present() { go_to(@world.timeline.history.present) }
-
-// x and y are in the window's pixels.
-pub fn tap(x: F64, y: F64) {
-  if not gpu_status.is_shown() { return }
-  at = @world.camera.place_under(x, y)
+fn touch_at(at: Vec2) {
   match touch.target_at(at, @world.timeline.level()) {
     :sky => call_rain()
     :land => plant_tree(at)
     :water => @world.drop_pebble(at)
-    :carving(carving) => wait_for(carving)
+    :carving(carving) => @world.timeline.wait_for(carving)
     :bare_stone | :deep_earth => {}
   }
 }
 
-pub fn drop_pebble_in_middle() { @world.drop_pebble(vec2(0, @world.timeline.level() / 2)) }
-
-// Even a narrow window shows this much of the fields.
-pub fn plant_tree_anywhere() {
-  plant_tree(vec2(F32(Random.below(440)) / 10 - 22, ground + 0.5))
+fn call_rain() {
+  if not @world.timeline.call_shower() { return captions.explain_refused_rain(@world.timeline) }
+  keeping.save(@world.timeline.history)
 }
 
 fn plant_tree(at: Vec2) {
-  if not gpu_status.is_shown() { return }
-  if @world.plant_tree(at) {
-    keeping.save(@world.timeline.history)
-  } else {
-    captions.explain_refused_tree(@world.timeline)
-  }
+  if not @world.plant_tree(at) { return captions.explain_refused_tree(@world.timeline) }
+  keeping.save(@world.timeline.history)
 }
 
-pub fn move_camera(motion: Motion) {
-  if not gpu_status.is_missing() { @world.move_camera(motion) }
-}
-
-pub fn toggle_following() { @world.toggle_following() }
-
-pub fn set_pace(pace: Pace) { @world.timeline.set_pace(pace) }
-
-pub fn wait_for(carving: Carving) { @world.timeline.wait_for(carving) }
-
-pub fn call_rain() {
-  if not gpu_status.is_shown() { return }
-  if @world.timeline.call_shower() {
-    keeping.save(@world.timeline.history)
-  } else {
-    captions.explain_refused_rain(@world.timeline)
-  }
-}
-
-pub fn keep_well() {
-  keeping.take_up(@world.timeline.history)
-  if keeping.kept_well() == @world.timeline.history { captions.confirm_kept() }
-}
-
-pub fn find_another_well() {
-  @world = opening.new_world()
-  keeping.take_up(@world.timeline.history)
-}
+// Even a narrow window shows this much of the fields.
+fn somewhere_in_fields() -> Vec2 { vec2(F32(Random.below(440)) / 10 - 22, ground + 0.5) }
