@@ -3,7 +3,7 @@ import ./life/creatures
 import ./life/figures
 import ./looking {
   almanac, bright_lines, brightness, carving_names, color, difference, drag, expect_whole_for,
-  is_leaf, is_sandstone, is_vivid, open_well, row, skip, touch,
+  is_leaf, is_sandstone, is_vivid, open_well, row, skip, touch_at_meters,
 }
 import ./rules/carvings { Carving }
 import ./world { World }
@@ -12,7 +12,7 @@ with test_tabs
 
 test "the first screen has a dome, pillars and stairs under a blue sky" {
   set_time_limit(20m)
-  tab = open_well("/?seed=1")
+  tab = open_well("/?seed=1", is_drawn: true)
   sky = color(tab, 5.0, 38.0)
   expect sky.b > sky.r + 30
   dome = color(tab, 0.0, 30.1)
@@ -27,14 +27,14 @@ test "without a GPU, the page says what it needs" {
 
 test "a dry carving is bare stone, which stands out from its recess" {
   set_time_limit(20m)
-  tab = open_well("/?seed=1")
+  tab = open_well("/?seed=1", is_drawn: true)
   (fan, recess) = (color(tab, 0.0, 13.35), color(tab, 1.75, 14.2))
   expect is_sandstone(fan) and brightness(fan) > brightness(recess) + 40
 }
 
 test "at the fans' ledge, the green water mirrors them into lotuses" {
   set_time_limit(20m)
-  tab = open_well("/?seed=1&day=238")
+  tab = open_well("/?seed=1&day=238", is_drawn: true)
   skip(tab, 2s)
   petal = color(tab, 0.0, 13.2 - 1.15)
   expect petal.r > petal.g + 30 and petal.b > petal.g
@@ -50,7 +50,7 @@ test "at the fans' ledge, the green water mirrors them into lotuses" {
 
 test "the monsoon clouds the sky, streaks it with rain, and turns the fields dark and green" {
   set_time_limit(20m)
-  tab = open_well("/?seed=1")
+  tab = open_well("/?seed=1", is_drawn: true)
   (dry_field, clear_sky) = (color(tab, 8.0, 28.0), color(tab, 5.0, 38.0))
   expect dry_field.r > dry_field.g and bright_lines(row(tab, 3.0, 38.0, 60)) == 0
 
@@ -63,7 +63,7 @@ test "the monsoon clouds the sky, streaks it with rain, and turns the fields dar
 
 test "the first rain is seen as threads near the surface, well above the water table" {
   set_time_limit(20m)
-  tab = open_well("/?seed=1&day=178")
+  tab = open_well("/?seed=1&day=178", is_drawn: true)
   expect bright_lines(row(tab, 25.0, 24.0, 50)) >= 5
   expect bright_lines(row(tab, 15.0, 11.0, 30)) == 0
   (dry, soaked) = (color(tab, 16.0, 10.0), color(tab, 16.0, 7.0))
@@ -72,7 +72,7 @@ test "the first rain is seen as threads near the surface, well above the water t
 
 test "the camera leans in on a new carving, and a key takes it back out" {
   set_time_limit(20m)
-  tab = open_well("/?seed=1&day=238")
+  tab = open_well("/?seed=1&day=238", is_drawn: true)
   tab.set_reduced_motion(false)
   skip(tab, 3s)
   heart = tab.color_at(css("canvas"), 350.0, 204.0)
@@ -85,7 +85,7 @@ test "the camera leans in on a new carving, and a key takes it back out" {
 
 test "a drag moves the picture and touches nothing, and a touch then lands on what it has brought there" {
   set_time_limit(20m)
-  tab = open_well("/?seed=1", is_drawn: false)
+  tab = open_well("/?seed=1")
   while tab.is_enabled("Zoom in") { tab.click("Zoom in") }
 
   // This takes hold of the scallops, and pulls the sprouts down by three meters into their place.
@@ -97,7 +97,7 @@ test "a drag moves the picture and touches nothing, and a touch then lands on wh
 
 test "a right click touches nothing, and the next left click does" {
   set_time_limit(20m)
-  tab = open_well("/?seed=1", is_drawn: false)
+  tab = open_well("/?seed=1")
   tab.right_click(css("canvas"))
   expect tab.count(css(".ledges [aria-pressed=true]")) == 0
   tab.click(css("canvas"))
@@ -106,7 +106,7 @@ test "a right click touches nothing, and the next left click does" {
 
 test "a drag switches off Follow the water, and one press of its key takes the camera back there" {
   set_time_limit(20m)
-  tab = open_well("/?seed=1", is_drawn: false)
+  tab = open_well("/?seed=1")
   tab.click("Pause")
   tab.click("Follow the water")
   wait(3s)
@@ -126,7 +126,7 @@ test "a drag switches off Follow the water, and one press of its key takes the c
 
 test "the wheel zooms in, and once it's turned back the camera leans in on a carving again" {
   set_time_limit(20m)
-  tab = open_well("/?seed=1&day=205", is_drawn: false)
+  tab = open_well("/?seed=1&day=205")
   tab.click("Pause")
   for _ in 0..4 { tab.scroll_by(css("canvas"), 0.0, -100.0) }
   expect tab.is_enabled("Zoom out")
@@ -147,7 +147,7 @@ test "the wheel zooms in, and once it's turned back the camera leans in on a car
 
 test "after a phone is turned, a touch in the middle finds the carving that was zoomed in on" {
   set_time_limit(20m)
-  tab = open_well("/?seed=1&day=6150", is_drawn: false)
+  tab = open_well("/?seed=1&day=6150")
   tab.click("Pause")
   tab.resize(390, 800)
   wait(200ms)
@@ -163,7 +163,7 @@ test "after a phone is turned, a touch in the middle finds the carving that was 
 
 test "on the way to the cranes, the fish get their seven seconds, though the rain is called" {
   set_time_limit(20m)
-  tab = open_well("/?seed=1", is_drawn: false)
+  tab = open_well("/?seed=1")
   tab.click("Sails?")
   expect becomes_true(15s, () => tab.is_visible("The ridges become fish."))
   tab.click("Call the rain")
@@ -176,7 +176,7 @@ test "on the way to the cranes, the fish get their seven seconds, though the rai
 
 test "a second into the fish's rest, Linger keeps them for six more, and Hurry moves on at once" {
   set_time_limit(20m)
-  tab = open_well("/?seed=7", is_drawn: false)
+  tab = open_well("/?seed=7")
   for (pace, time_left) in [("Linger", 6s), ("Hurry", 0s)] {
     tab.visit("/?seed=7&day=222")
     expect becomes_true(15s, () => tab.is_visible("The ridges become fish."))
@@ -189,7 +189,7 @@ test "a second into the fish's rest, Linger keeps them for six more, and Hurry m
 
 test "the cranes neither come nor go while the help is being read" {
   set_time_limit(20m)
-  tab = open_well("/?seed=7&day=12127", is_drawn: false)
+  tab = open_well("/?seed=7&day=12127")
   opened_at = almanac(tab)
   tab.click("About the well")
   wait(30s)
@@ -213,7 +213,7 @@ test "the cranes neither come nor go while the help is being read" {
 // The help lists the keys, so its reader may well try them.
 test "at any pace, in a wait or in a rest, the help leaves time as it found it, whatever is pressed" {
   set_time_limit(20m)
-  tab = open_well("/?seed=7&day=226", is_drawn: false)
+  tab = open_well("/?seed=7&day=226")
   expect becomes_true(15s, () => tab.is_visible("The ridges become fish."))
 
   // The first two leave the fish resting, which the keys mustn't end.
@@ -235,7 +235,7 @@ test "at any pace, in a wait or in a rest, the help leaves time as it found it, 
 
 test "holding down the key for Hurry doesn't cut a new carving's rest short" {
   set_time_limit(20m)
-  tab = open_well("/?seed=1&day=205", is_drawn: false)
+  tab = open_well("/?seed=1&day=205")
   tab.key_down("4")
   expect becomes_true(15s, () => tab.is_visible("The ridges become fish."))
   tab.key_repeat("4")
@@ -245,7 +245,7 @@ test "holding down the key for Hurry doesn't cut a new carving's rest short" {
 
 test "each shortcut acts once, however long its key is held" {
   set_time_limit(20m)
-  tab = open_well("/?seed=1&day=6100", is_drawn: false)
+  tab = open_well("/?seed=1&day=6100")
   tab.resize(1000, 600)  // A smaller window would hide a second caption.
   for key in ["1", "2", "3", "4", "r", "f"] {
     tab.key_down(key)
@@ -259,7 +259,7 @@ test "each shortcut acts once, however long its key is held" {
 
 test "the years can be hurried and paused, and aren't lost with the GPU" {
   set_time_limit(20m)
-  tab = open_well("/?seed=1&day=18000", is_drawn: false)
+  tab = open_well("/?seed=1&day=18000")
   tab.click("Hurry")
   wait(12s)
   tab.press("1")
@@ -273,7 +273,7 @@ test "the years can be hurried and paused, and aren't lost with the GPU" {
 
 test "no cloud answers in the drought, but another well can be found" {
   set_time_limit(20m)
-  tab = open_well("/?seed=1&day=6100", is_drawn: false)
+  tab = open_well("/?seed=1&day=6100")
   expect almanac(tab) == ["Year 17", "The terrible drought · 2.4 m of water"]
   tab.click("Call the rain")
   expect tab.is_visible("No cloud answers. This is the drought.")
@@ -286,7 +286,7 @@ test "no cloud answers in the drought, but another well can be found" {
 
 test "in fifty years, the banyan spreads over what was sky" {
   set_time_limit(20m)
-  tab = open_well("/?seed=1")
+  tab = open_well("/?seed=1", is_drawn: true)
   expect row(tab, -30.0, 30.0, 30).count(is_leaf) > 15
   expect row(tab, -30.0, 34.0, 30).count(is_leaf) == 0
 
@@ -297,7 +297,7 @@ test "in fifty years, the banyan spreads over what was sky" {
 
 test "the great flood leaves a line under the highest ledge" {
   set_time_limit(20m)
-  tab = open_well("/?seed=1&day={37 * 360 + 100}")
+  tab = open_well("/?seed=1&day={37 * 360 + 100}", is_drawn: true)
   before = row(tab, 3.0, 23.95, 10).sum(brightness) / 10
   tab.visit("/?seed=1&day={38 * 360 + 100}")
   wait(300ms)
@@ -308,7 +308,7 @@ test "a flood line is plain on a gallery's pillars, and isn't in the dark betwee
   set_time_limit(20m)
 
   // This is the same day of summer, two years before the line at 12.404 m.
-  tab = open_well("/?seed=7&day=156")
+  tab = open_well("/?seed=7&day=156", is_drawn: true)
   (pillars, bays) = ([-4.55, -0.95, 0.85, 2.65], [-3.6, 0.0, 1.8, 3.6])
   clean = (pillars.map(x => color(tab, x, 12.35)), bays.map(x => color(tab, x, 12.35)))
   tab.visit("/?seed=7&day=876")
@@ -321,7 +321,7 @@ test "a flood line is plain on a gallery's pillars, and isn't in the dark betwee
 
 test "a neighbour comes down and stoops at the water, and friends sit in a dry gallery" {
   set_time_limit(20m)
-  tab = open_well("/?seed=1&day=480")
+  tab = open_well("/?seed=1&day=480", is_drawn: true)
   tab.press("1")
   level = almanac(tab)[1].words().list()[2].to_float() else panic("the almanac gives no depth")
   edge = -3.6 - level * 0.75
@@ -334,7 +334,7 @@ test "a neighbour comes down and stoops at the water, and friends sit in a dry g
 
 test "the next friends are in the top gallery before the first have left it" {
   set_time_limit(20m)
-  tab = open_well("/?seed=7&day=1475")
+  tab = open_well("/?seed=7&day=1475", is_drawn: true)
   coming = figures.passing(World(7, 1475).scene(410)).last() else panic("nobody is coming")
   expect coming.feet.y > 22 and coming.feet.x > 0
   expect row(tab, F64(coming.feet.x) - 1.0, 22.3, 14).count(is_vivid) > 0
@@ -343,7 +343,7 @@ test "the next friends are in the top gallery before the first have left it" {
 
 test "living fish swim where they should, once the carved ones have been whole" {
   set_time_limit(20m)
-  tab = open_well("/?seed=1&day=400")
+  tab = open_well("/?seed=1&day=400", is_drawn: true)
   var twin = World(1, 400)
   twin.step(0.2)
   fish = creatures.of(:fish, creatures.waking_seconds, twin.scene(410))
@@ -377,7 +377,7 @@ fn is_color_of(carving: Carving, seen: TestColor) -> Bool {
 
 test "every carving's likenesses live on in the picture, and the moon and stars shine at Diwali" {
   set_time_limit(20m)
-  tab = open_well("/?seed=7&day=18130")
+  tab = open_well("/?seed=7&day=18130", is_drawn: true)
   var twin = World(7, 18_130)
   twin.step(0.2)
 
@@ -410,7 +410,7 @@ fn moss_on_stairs(tab: BrowserTab) -> Int {
 
 test "the lower stairs have next to no moss when they're new, and plenty after fifty years" {
   set_time_limit(20m)
-  tab = open_well("/?seed=7&day=150")
+  tab = open_well("/?seed=7&day=150", is_drawn: true)
   expect moss_on_stairs(tab) <= 2
   tab.visit("/?seed=7&day=18130")
   wait(300ms)
@@ -419,7 +419,7 @@ test "the lower stairs have next to no moss when they're new, and plenty after f
 
 test "at Diwali the sky is dark, and the lamps shine in the galleries and in the water" {
   set_time_limit(20m)
-  tab = open_well("/?seed=1&day=330")
+  tab = open_well("/?seed=1&day=330", is_drawn: true)
   level = F64(World(1, 330).timeline.level())
   expect brightness(color(tab, -3.0, 37.0)) < 70
   expect brightness(color(tab, 1.8, 22.3)) > 190
@@ -428,30 +428,30 @@ test "at Diwali the sky is dark, and the lamps shine in the galleries and in the
 
 test "kites fly in winter" {
   set_time_limit(20m)
-  tab = open_well("/?seed=1&day=390")
+  tab = open_well("/?seed=1&day=390", is_drawn: true)
   expect is_vivid(color(tab, 4.5, 35.9))
 }
 
 test "a touch ripples the water, plants a field, calls the rain or waits for a carving" {
   set_time_limit(20m)
-  tab = open_well("/?seed=1&day=470")
+  tab = open_well("/?seed=1&day=470", is_drawn: true)
   expect bright_lines(row(tab, -3.0, 1.5, 60)) == 0 and row(tab, 7.0, 27.7, 20).count(is_leaf) == 0
-  touch(tab, 0.0, 1.5)
-  touch(tab, 8.0, 26.6)
-  touch(tab, 0.0, 34.0)
+  touch_at_meters(tab, 0.0, 1.5)
+  touch_at_meters(tab, 8.0, 26.6)
+  touch_at_meters(tab, 0.0, 34.0)
   skip(tab, 400ms)
   expect bright_lines(row(tab, -3.0, 1.5, 60)) >= 2 and row(tab, 7.0, 27.7, 20).count(is_leaf) > 5
   expect bright_lines(row(tab, 0.0, 38.0, 100)) > 0
 
   tab.set_gpu_drawing(false)
-  touch(tab, 0.0, 17.5)
+  touch_at_meters(tab, 0.0, 17.5)
   wait(15s)
   expect tab.texts(css(".whole b")) == ["Butterflies"]
 }
 
 test "a touch on deep earth does nothing, and one on the top meter or a field plants a tree" {
   set_time_limit(20m)
-  tab = open_well("/?seed=7", is_drawn: false)
+  tab = open_well("/?seed=7")
   tab.resize(1400, 410)  // This takes the well 35 m to the right, and the buttons off the soil.
   deep: List<(F64, F64)> = [(30.0, 20.0), (25.0, 3.0), (0.0, -1.8)]
   for (places, room) in [(deep, 18), ([(30.0, 25.5), (30.0, 27.0)], 16)] {
@@ -459,7 +459,7 @@ test "a touch on deep earth does nothing, and one on the top meter or a field pl
     tab.click("Pause")
     wait(200ms)
     before = tab.screen()
-    for (x, y) in places { touch(tab, 35.0 + x, y) }
+    for (x, y) in places { touch_at_meters(tab, 35.0 + x, y) }
     for _ in 0..room { tab.press("t") }
     expect tab.screen() == before
     tab.press("t")
@@ -469,7 +469,7 @@ test "a touch on deep earth does nothing, and one on the top meter or a field pl
 
 test "with only a keyboard, a pebble can be dropped and the fields can be planted" {
   set_time_limit(20m)
-  tab = open_well("/?seed=1&day=470")
+  tab = open_well("/?seed=1&day=470", is_drawn: true)
   tab.press("1")
   halfway = F64(World(1, 470).timeline.level()) / 2.0
   still = bright_lines(row(tab, -3.0, halfway, 60))
@@ -485,7 +485,7 @@ test "with only a keyboard, a pebble can be dropped and the fields can be plante
 
 test "the camera's keys are in the help, and still work after a button has been pressed" {
   set_time_limit(20m)
-  tab = open_well("/?seed=1", is_drawn: false)
+  tab = open_well("/?seed=1")
   tab.press_in("Pause", "enter")
   tab.press("+")
   expect tab.is_enabled("Zoom out")
@@ -501,7 +501,7 @@ test "the camera's keys are in the help, and still work after a button has been 
 
 test "from the drought to the flood, each carving in turn is mirrored about its own ledge" {
   set_time_limit(20m)
-  tab = open_well("/?seed=1&day=6150", is_drawn: false)
+  tab = open_well("/?seed=1&day=6150")
   names = ["Moon and stars", "Turtles", "Fish", "Lotuses", "Butterflies", "Dragonflies", "Sails?"]
   for storey, name in names {
     tab.set_gpu_drawing(false)
@@ -520,7 +520,7 @@ test "from the drought to the flood, each carving in turn is mirrored about its 
 
 test "on a phone, the controls fit the screen and don't overlap" {
   set_time_limit(20m)
-  tab = open_well("/?seed=1&day=18000", is_drawn: false)
+  tab = open_well("/?seed=1&day=18000")
   tab.resize(390, 800)
   (ledges, time) = (tab.bounding_box(css(".ledges ul")), tab.bounding_box(css(".almanac")))
   expect not ledges.overlaps(time)

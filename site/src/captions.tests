@@ -1,7 +1,7 @@
 import test_tabs { becomes_true, css, wait }
 import ./looking {
-  almanac, carving_names, entry_for, go_back, is_paused, moment, open_kept, open_undrawn, open_well,
-  visit_paused,
+  almanac, carving_names, entry_for, go_back, is_paused, moment, new_tab, open_first_version,
+  open_paused, open_well,
 }
 
 with test_tabs
@@ -13,7 +13,7 @@ const welcome_caption = "Touch the sky, the water, a field or a carving."
 
 test "the welcome is left out only of a small window, and only while a caption or notice is up" {
   set_time_limit(20m)
-  tab = open_undrawn()
+  tab = new_tab(:laptop)
   for (width, height, is_small) in [(760, 700, true), (761, 520, true), (761, 521, false)] {
     tab.resize(width, height)
     for up in ["nothing", "caption", "notice", "dismissed notice"] {
@@ -33,7 +33,7 @@ test "the welcome is left out only of a small window, and only while a caption o
 
 test "on a phone, the welcome doesn't take the place of a caption from the page's first second" {
   set_time_limit(20m)
-  tab = open_undrawn(is_phone: true)
+  tab = new_tab(:phone)
   for (day, key, told, seconds) in [
     (226, "", fish_caption, 7),
     (227, "", fish_caption, 7),
@@ -56,7 +56,7 @@ test "on a phone, the welcome doesn't take the place of a caption from the page'
 
 test "a carving is named, dated and announced once it has been whole" {
   set_time_limit(20m)
-  tab = open_well("/?seed=1", is_drawn: false)
+  tab = open_well("/?seed=1")
   tab.resize(1000, 600)
   expect almanac(tab) == ["Year 1", "Summer · 8.7 m of water"]
   expect carving_names(tab) == "Sails? Sprouts? Scallops? Fans? Ridges? Mounds? Thorns?"
@@ -72,14 +72,14 @@ test "a carving is named, dated and announced once it has been whole" {
 
 test "a well that opens on a carving's first day rests for it, with its caption, and then flows" {
   set_time_limit(20m)
-  tab = open_undrawn()
+  tab = new_tab(:laptop)
   for (address, name, told) in [
     ("/?seed=7&day=227", "Fish", fish_caption),
     ("/?seed=7&day=277", "Lotuses", "The fans open into lotuses."),
     ("/?seed=7&day=12130", "Cranes", "Once in a lifetime, the sails are cranes in flight."),
     ("/", "Fish", fish_caption),
   ] {
-    if address == "/" { open_kept(tab, 227) }
+    if address == "/" { open_first_version(tab, 227) }
     tab.visit(address)
     opened = moment(tab)
     wait(6800ms)
@@ -94,7 +94,7 @@ test "a well that opens on a carving's first day rests for it, with its caption,
 
 test "a well that opens on a carving's later day has no long rest, and no caption but the welcome" {
   set_time_limit(20m)
-  tab = open_undrawn()
+  tab = new_tab(:laptop)
   for (day, name) in [(437, "Fish"), (12_131, "Cranes")] {
     tab.visit("/?seed=7&day={day}")
     opened = moment(tab)
@@ -107,7 +107,7 @@ test "a well that opens on a carving's later day has no long rest, and no captio
 // A hidden tab stands in for a first visit, which has no frames while its shaders compile.
 test "a stall in the page's first frames takes nothing from the caption that it opens with" {
   set_time_limit(20m)
-  tab = open_undrawn(is_phone: true)
+  tab = new_tab(:phone)
   tab.set_frame_rate(60)
   tab.visit("/?seed=7&day=227")
   wait(60ms)
@@ -123,8 +123,8 @@ test "a stall in the page's first frames takes nothing from the caption that it 
 
 test "a carving that's whole has no second caption on a return to the present, or when it's chosen" {
   set_time_limit(20m)
-  tab = open_undrawn()
-  visit_paused(tab, "/?seed=7&day=227")
+  tab = new_tab(:laptop)
+  open_paused(tab, "/?seed=7&day=227")
   wait(8s)
   go_back(tab, 1)
   wait(1s)
@@ -142,7 +142,7 @@ test "a carving that's whole has no second caption on a return to the present, o
 
 test "a cloud answers on the day before the drought, and none on its first day" {
   set_time_limit(20m)
-  tab = open_undrawn()
+  tab = new_tab(:laptop)
   tab.visit("/?seed=7&day=6034")
   tab.press("r")
   expect tab.count(css(".toast")) == 0
@@ -153,7 +153,7 @@ test "a cloud answers on the day before the drought, and none on its first day" 
 
 test "a shower that's refused at a good harvest isn't blamed on a drought that hasn't come" {
   set_time_limit(20m)
-  tab = open_well("/?seed=1&day=5700", is_drawn: false)
+  tab = open_well("/?seed=1&day=5700")
   expect almanac(tab) == ["Year 16", "Harvest · 15.9 m of water"]
   tab.click("Call the rain")
   expect tab.is_visible("No cloud answers. A drought is coming.")
@@ -161,7 +161,7 @@ test "a shower that's refused at a good harvest isn't blamed on a drought that h
 
 test "whenever no cloud answers, the caption and the almanac agree on whether it's the drought" {
   set_time_limit(20m)
-  tab = open_well("/?seed=1", is_drawn: false)
+  tab = open_well("/?seed=1")
   for day in 15 * 360 + 275..17 * 360 + 165 by 60 {
     tab.visit("/?seed=1&day={day}")
     tab.click("Call the rain")
@@ -172,8 +172,8 @@ test "whenever no cloud answers, the caption and the almanac agree on whether it
 
 test "with the fields full, a tree is refused in the past as lived, and in the present for want of room" {
   set_time_limit(20m)
-  tab = open_undrawn()
-  visit_paused(tab, "/?seed=7&day=1100")
+  tab = new_tab(:laptop)
+  open_paused(tab, "/?seed=7&day=1100")
   for _ in 0..18 { tab.press("t") }
   go_back(tab, 1)
   tab.press("t")

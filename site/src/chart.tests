@@ -1,12 +1,13 @@
 import test_tabs { css, role, wait }
-import ./looking { almanac, entry, entry_for, open_undrawn, untouched, visit_paused }
+import ./kept
+import ./looking { almanac, entry, entry_for, new_tab, open_paused, untouched }
 
 with test_tabs
 
 test "the chronicle opens on the year that's shown, and tells of each of the 36 so far" {
   set_time_limit(20m)
-  tab = open_undrawn()
-  visit_paused(tab, "/?seed=7&day=12700")
+  tab = new_tab(:laptop)
+  open_paused(tab, "/?seed=7&day=12700")
   tab.press("c")
   expect tab.count(role(:option)) == 36 and tab.texts(css("[aria-selected=true]")) == ["36"]
   expect entry(tab) == "Year 36 | 14.0 to 18.6 m of water | {untouched} | Butterflies"
@@ -39,7 +40,7 @@ test "the chronicle opens on the year that's shown, and tells of each of the 36 
 
 test "the chronicle holds time, whatever is pressed in it" {
   set_time_limit(20m)
-  tab = open_undrawn()
+  tab = new_tab(:laptop)
   tab.visit("/?seed=7&day=12700")
   tab.click("Hurry")
   wait(1s)
@@ -56,14 +57,14 @@ test "the chronicle holds time, whatever is pressed in it" {
 
 test "the chronicle tells nothing of later days, and names no carving that hasn't been whole" {
   set_time_limit(20m)
-  tab = open_undrawn()
-  visit_paused(tab, "/?seed=7&day=200")
+  tab = new_tab(:laptop)
+  open_paused(tab, "/?seed=7&day=200")
   tab.press("c")
   expect tab.count(role(:option)) == 1 and tab.is_visible("No carving was whole.")
   expect entry(tab) == "Year 1 | 7.6 to 8.7 m of water | {untouched}"
   expect not Carving.all.any(carving => tab.screen().contains(carving.whole))
 
-  visit_paused(tab, "/?seed=7&day=6200")
+  open_paused(tab, "/?seed=7&day=6200")
   tab.press("c")
   expect entry(tab) == "Year 18 | 14.9 to 18.6 m of water | {untouched} | Butterflies"
   expect tab.count(css(".year.failed")) == 0
@@ -73,7 +74,7 @@ test "the chronicle tells nothing of later days, and names no carving that hasn'
 
 test "the keys choose a year, and stop at the first and the last" {
   set_time_limit(20m)
-  tab = open_undrawn()
+  tab = new_tab(:laptop)
   tab.visit("/?seed=7&day=12700")
   tab.press("c")
   for (key, year) in [
@@ -89,7 +90,7 @@ test "the keys choose a year, and stop at the first and the last" {
 
 test "on a phone, a finger can choose year 574 of 601" {
   set_time_limit(20m)
-  tab = open_undrawn(is_phone: true)
+  tab = new_tab(:phone)
   tab.visit("/?seed=7&day=216000")
   tab.tap("Chronicle")
   strip = tab.bounding_box(css(".years"))
@@ -113,12 +114,8 @@ test "on a phone, a finger can choose year 574 of 601" {
 
 test "in a well of over a thousand years, the keys go from one thousand bars to the next" {
   set_time_limit(20m)
-  tab = open_undrawn()
-  tab.store(
-    :local,
-    "well",
-    `{"turn":1,"history":{"seed":7,"present":360400,"showers":[],"plantings":[]}}`,
-  )
+  tab = new_tab(:laptop)
+  tab.store(:local, "well", kept.first_version(7, 360_400, []))
   tab.visit("/")
   tab.press("c")
   expect tab.is_visible("Well number 7 · 1,002 years")
@@ -130,8 +127,8 @@ test "in a well of over a thousand years, the keys go from one thousand bars to 
 
 test "the buttons for the year before and after are marked at the ends, and Page Down goes ten years" {
   set_time_limit(20m)
-  tab = open_undrawn()
-  visit_paused(tab, "/?seed=7&day=12700")
+  tab = new_tab(:laptop)
+  open_paused(tab, "/?seed=7&day=12700")
   tab.press("c")
   expect tab.attribute("The year after", "aria-disabled") == "true"
   expect tab.attribute("The year before", "aria-disabled") != "true"

@@ -1,16 +1,14 @@
 import test_tabs { BoundingBox, BrowserTab, css, wait }
 import ./looking {
-  deeds, go_back, is_paused, middle, open_phone, open_undrawn, open_well, touch_window,
-  visit_paused,
+  Device, deeds, go_back, is_paused, middle, new_tab, open_paused, open_well, touch_at_pixels,
 }
 
 with test_tabs
 
 test "on a touch screen, a caption is clear of the title and zoom, and the carvings of the year" {
   set_time_limit(20m)
-  tab = open_phone()
+  tab = new_tab(:large_phone)
   tab.visit("/?seed=1&day=6100")
-  tab.set_gpu_drawing(false)
   wait(2s)
   pairs = [(".toast", "h1"), (".toast", "[aria-label='Zoom in']"), (".ledges ul", ".almanac")]
   expect pairs.count(((a, b)) => tab.bounding_box(css(a)).overlaps(tab.bounding_box(css(b)))) == 0
@@ -55,11 +53,10 @@ fn layout_faults(tab: BrowserTab) -> Text {
 
 test "in any window, the words and buttons fit, and cover neither each other nor a new carving" {
   set_time_limit(20m)
-  tab = if each(true, false) { open_phone() } else { open_well("/", is_drawn: false) }
+  tab = new_tab(each(Device.large_phone, Device.small_window))
 
   // This has the longest caption and the longest season, and then as many captions as can show.
   tab.visit("/?seed=1&day=6096")
-  tab.set_gpu_drawing(false)
   tab.click("Pause")
   wait(2s)
   tab.click("Call the rain")
@@ -71,7 +68,7 @@ test "in any window, the words and buttons fit, and cover neither each other nor
 
 test "in the past too, the words and buttons fit any window, and cover nothing" {
   set_time_limit(20m)
-  tab = open_undrawn(is_phone: each(true, false))
+  tab = new_tab(each(Device.phone, Device.laptop))
 
   // This has the longest year, season and caption, all seven names, and as many captions as can
   // show.
@@ -88,7 +85,7 @@ test "in the past too, the words and buttons fit any window, and cover nothing" 
 
 test "in any window, the help opens at its beginning" {
   set_time_limit(20m)
-  tab = open_well("/?seed=1", is_drawn: false)
+  tab = open_well("/?seed=1")
   for (width, height) in windows {
     tab.resize(width, height)
     tab.press("?")
@@ -99,7 +96,7 @@ test "in any window, the help opens at its beginning" {
 
 test "on a phone's side, the chronicle closes over a notice or the welcome, and the notice stays" {
   set_time_limit(20m)
-  (tab, later) = (open_undrawn(is_phone: true), open_undrawn())
+  (tab, later) = (new_tab(:phone), new_tab(:laptop))
   tab.visit("/")
   wait(1500ms)
   for told in [
@@ -110,7 +107,7 @@ test "on a phone's side, the chronicle closes over a notice or the welcome, and 
     for (width, height) in [(844, 390), (667, 375), (932, 430)] {
       tab.resize(width, height)
       tab.tap("Chronicle")
-      touch_window(tab, middle(tab.bounding_box("Close the chronicle")), by_finger: true)
+      touch_at_pixels(tab, middle(tab.bounding_box("Close the chronicle")), by_finger: true)
       expect tab.count(css("dialog")) == 0 and tab.is_visible(told)
     }
 
@@ -129,7 +126,7 @@ fn expect_on_top(tab: BrowserTab, target: Str) {
 
 test "in any window, notices take a touch only where they can be seen" {
   set_time_limit(20m)
-  tab = open_undrawn()
+  tab = new_tab(:laptop)
   tab.store(:local, "well", "nonsense")
   tab.set_storage_full(true)
   tab.visit("/")
@@ -159,20 +156,20 @@ test "in any window, notices take a touch only where they can be seen" {
 
 test "on a phone, the label that says this is the past takes a touch from the sky behind it" {
   set_time_limit(20m)
-  tab = open_undrawn(is_phone: true)
+  tab = new_tab(:phone)
   tab.visit("/?seed=7&day=1100")
   go_back(tab, 1)
-  touch_window(tab, middle(tab.bounding_box(css(".past span"))), by_finger: true)
+  touch_at_pixels(tab, middle(tab.bounding_box(css(".past span"))), by_finger: true)
   expect tab.count(css(".toast")) == 0
-  touch_window(tab, (30.0, 200.0), by_finger: true)
+  touch_at_pixels(tab, (30.0, 200.0), by_finger: true)
   expect tab.is_visible("That day has been lived.")
 }
 
 test "on a phone, the title lets a tap through to the sky behind it" {
   set_time_limit(20m)
-  tab = open_undrawn(is_phone: true)
-  visit_paused(tab, "/?seed=7&day=1100")
+  tab = new_tab(:phone)
+  open_paused(tab, "/?seed=7&day=1100")
   wait(7s)
-  touch_window(tab, middle(tab.bounding_box(css("h1"))), by_finger: true)
+  touch_at_pixels(tab, middle(tab.bounding_box(css("h1"))), by_finger: true)
   expect not is_paused(tab) and deeds(tab) == "You called the rain | No trees planted"
 }

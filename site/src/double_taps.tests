@@ -1,16 +1,16 @@
 import test_tabs { BrowserTab, css, role, wait }
 import ./looking {
-  almanac, deeds, front, go_back, is_paused, middle, open_kept, open_undrawn, touch_window,
-  untouched, visit_paused,
+  almanac, deeds, front, go_back, is_paused, middle, new_tab, open_first_version, open_paused,
+  touch_at_pixels, untouched,
 }
 
 with test_tabs
 
 test "a double click on the chronicle's ×, on the welcome's or beside the help only closes it" {
   set_time_limit(20m)
-  tab = open_undrawn()
+  tab = new_tab(:laptop)
   for closed in ["chronicle", "welcome", "help"] {
-    visit_paused(tab, "/?seed=7&day=1100")
+    open_paused(tab, "/?seed=7&day=1100")
     match closed {
       "chronicle" => {
         tab.press("c")
@@ -22,24 +22,24 @@ test "a double click on the chronicle's ×, on the welcome's or beside the help 
       }
       else => {
         tab.press("?")
-        for _ in 0..2 { touch_window(tab, (250.0, 215.0)) }
+        for _ in 0..2 { touch_at_pixels(tab, (250.0, 215.0)) }
       }
     }
 
     expect tab.count(css("dialog, .toast")) == 0 and is_paused(tab) and deeds(tab) == untouched
     wait(1s)
-    touch_window(tab, (300.0, 100.0))
+    touch_at_pixels(tab, (300.0, 100.0))
     expect deeds(tab) == "You called the rain | No trees planted"
   }
 }
 
 test "on a phone, a double tap on Return to the present arrives paused, and calls no rain" {
   set_time_limit(20m)
-  tab = open_undrawn(is_phone: true)
-  visit_paused(tab, "/?seed=7&day=1100")
+  tab = new_tab(:phone)
+  open_paused(tab, "/?seed=7&day=1100")
   go_back(tab, 1)
   button = middle(tab.bounding_box("Return to the present"))
-  for _ in 0..2 { touch_window(tab, button, by_finger: true) }
+  for _ in 0..2 { touch_at_pixels(tab, button, by_finger: true) }
   expect almanac(tab) == ["Year 4", "Winter · 11.0 m of water"] and is_paused(tab)
   expect deeds(tab) == untouched
 }
@@ -82,21 +82,21 @@ fn all_that_shows(tab: BrowserTab) -> Text { tab.screen() + (tab.stored(:local, 
 test "wherever a click or tap takes a button away, a second one there changes nothing" {
   set_time_limit(20m)
   (width, height, by_finger) = each((1280, 800, false), (390, 800, true), (844, 390, true))
-  tab = open_undrawn(is_phone: by_finger)
+  tab = new_tab(if by_finger { :phone } else { :laptop })
   tab.resize(width, height)
   tab.set_frame_rate(1)
-  open_kept(tab, 1100)
+  open_first_version(tab, 1100)
   for showing in Showing.all {
     bring_up(tab, showing)
     var closings = 0
     for (x, y) in places_to_touch(tab) {
       before = count_buttons(tab)
-      touch_window(tab, (x, y), by_finger: by_finger)
+      touch_at_pixels(tab, (x, y), by_finger: by_finger)
       after = count_buttons(tab)
       if after < before {
         closings += 1
         after_one = all_that_shows(tab)
-        touch_window(tab, (x + 3.0, y - 3.0), by_finger: by_finger)
+        touch_at_pixels(tab, (x + 3.0, y - 3.0), by_finger: by_finger)
         expect all_that_shows(tab) == after_one
       }
 
@@ -110,7 +110,7 @@ test "wherever a click or tap takes a button away, a second one there changes no
 test "only a touch in the same place within half a second of a closing is dropped" {
   set_time_limit(20m)
   by_finger = each(false, true)
-  tab = open_undrawn(is_phone: by_finger)
+  tab = new_tab(if by_finger { :phone } else { :laptop })
   tab.visit("/?seed=7&day=1100")
   for (delay, offset, is_dropped) in [
     (0ms, 0.0, true),
@@ -120,19 +120,22 @@ test "only a touch in the same place within half a second of a closing is droppe
   ] {
     wait(600ms)
     for key in ["1", "?"] { tab.press(key) }
-    touch_window(tab, (8.0, 8.0), by_finger: by_finger)
+    touch_at_pixels(tab, (8.0, 8.0), by_finger: by_finger)
     wait(delay)
 
     // A third touch is no more meant than the second.
-    for _ in 0..2 { touch_window(tab, (8.0 + offset, 8.0), by_finger: by_finger) }
+    for _ in 0..2 {
+      touch_at_pixels(tab, (8.0 + offset, 8.0), by_finger: by_finger)
+    }
+
     expect is_paused(tab) == is_dropped
   }
 }
 
 test "a second press that begins within the half second does nothing, however long it's held" {
   set_time_limit(20m)
-  tab = open_undrawn()
-  visit_paused(tab, "/?seed=7&day=1100")
+  tab = new_tab(:laptop)
+  open_paused(tab, "/?seed=7&day=1100")
   tab.press("c")
   tab.click("Close the chronicle")
   wait(400ms)
@@ -144,16 +147,16 @@ test "a second press that begins within the half second does nothing, however lo
 
 test "a key, a drag or a pinch works straight after a closing, and so do two touches on a field" {
   set_time_limit(20m)
-  tab = open_undrawn()
+  tab = new_tab(:laptop)
   (canvas, follow) = (css("canvas"), role(:button, "Follow the water"))
   field = (250.0, 215.0)
-  visit_paused(tab, "/?seed=7&day=1100")
+  open_paused(tab, "/?seed=7&day=1100")
   for next in ["key", "drag", "pinch"] {
     wait(600ms)
     for key in ["f", "?"] { tab.press(key) }
-    touch_window(tab, field, by_finger: true)
+    touch_at_pixels(tab, field, by_finger: true)
     if next == "key" {
-      touch_window(tab, field, by_finger: true)
+      touch_at_pixels(tab, field, by_finger: true)
       tab.press_in(follow, "enter")
     } else {
       tab.finger_down(canvas, field.0, field.1)
@@ -169,6 +172,6 @@ test "a key, a drag or a pinch works straight after a closing, and so do two tou
 
   tab.press("0")
   wait(600ms)
-  for _ in 0..2 { touch_window(tab, field) }
+  for _ in 0..2 { touch_at_pixels(tab, field) }
   expect deeds(tab) == "No rain called | You planted 2 trees"
 }

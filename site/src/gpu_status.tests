@@ -1,5 +1,5 @@
 import test_tabs { becomes_true, css, open_blank_tab, wait }
-import ./looking { almanac, go_back, kept_in, open_kept, open_undrawn, touch_window }
+import ./looking { almanac, go_back, kept_in, new_tab, open_first_version, touch_at_pixels }
 
 with test_tabs
 
@@ -8,9 +8,9 @@ const needs_gpu = "This page needs WebGPU."
 test "without WebGPU, a click near the top, R and T leave the kept well as it was" {
   set_time_limit(20m)
   tab = open_blank_tab()
-  open_kept(tab, 1100)
+  open_first_version(tab, 1100)
   expect tab.is_visible(needs_gpu)
-  touch_window(tab, (640.0, 10.0))
+  touch_at_pixels(tab, (640.0, 10.0))
   for key in ["r", "t"] { tab.press(key) }
   wait(2s)
   history = kept_in(tab)
@@ -19,35 +19,35 @@ test "without WebGPU, a click near the top, R and T leave the kept well as it wa
 
 test "while the GPU is gone, no touch or key changes the well, and they work again once it's back" {
   set_time_limit(20m)
-  tab = open_undrawn()
-  open_kept(tab, 1100)
+  tab = new_tab(:laptop)
+  open_first_version(tab, 1100)
   wait(7s)
   (history, screen) = (kept_in(tab), tab.screen())
   sky = (300.0, 100.0)
 
   // For two seconds the picture is blank, and the buttons are still there.
   tab.lose_gpu(10s)
-  for at in [sky, (500.0, 215.0)] { touch_window(tab, at) }
+  for at in [sky, (500.0, 215.0)] { touch_at_pixels(tab, at) }
   for key in ["r", "t"] { tab.press(key) }
   tab.click("Call the rain")
   expect not tab.is_visible(needs_gpu) and kept_in(tab) == history
 
   expect becomes_true(3s, () => tab.is_visible(needs_gpu))
   for key in "1234rptfc?+".chars { tab.press("{key}") }
-  for down in 0..16 { touch_window(tab, (500.0, 15.0 + F64(down) * 50.0)) }
+  for down in 0..16 { touch_at_pixels(tab, (500.0, 15.0 + F64(down) * 50.0)) }
   tab.scroll_by(css("canvas"), 0.0, -100.0)
   expect becomes_true(15s, () => not tab.is_visible(needs_gpu))
   expect kept_in(tab) == history and tab.screen() == screen
 
-  touch_window(tab, sky)
+  touch_at_pixels(tab, sky)
   tab.press("t")
   expect kept_in(tab).showers.size == 1 and kept_in(tab).plantings.size == 1
 }
 
 test "a question that's left open when the GPU goes can't replace the kept well" {
   set_time_limit(20m)
-  tab = open_undrawn()
-  open_kept(tab, 1100)
+  tab = new_tab(:laptop)
+  open_first_version(tab, 1100)
   history = kept_in(tab)
   tab.press("?")
   tab.click("Find another well")
@@ -62,7 +62,7 @@ test "a question that's left open when the GPU goes can't replace the kept well"
 
 test "no rest is used up while the GPU is gone, and the welcome comes again with the picture" {
   set_time_limit(20m)
-  tab = open_undrawn()
+  tab = new_tab(:laptop)
   tab.visit("/?seed=7&day=227")
   wait(2s)
   tab.lose_gpu(10s)
@@ -77,11 +77,11 @@ test "no rest is used up while the GPU is gone, and the welcome comes again with
 
 test "while a GPU is looked for, the blank picture takes no touch, but the other controls work" {
   set_time_limit(20m)
-  tab = open_undrawn()
-  open_kept(tab, 1100)
+  tab = new_tab(:laptop)
+  open_first_version(tab, 1100)
   wait(200ms)
   tab.lose_gpu(10s)
-  touch_window(tab, (640.0, 410.0))  // This is on the scallops.
+  touch_at_pixels(tab, (640.0, 410.0))  // This is on the scallops.
   expect tab.count(css(".ledges [aria-pressed=true]")) == 0
 
   tab.click("Scallops?")

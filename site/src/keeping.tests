@@ -1,5 +1,5 @@
 import test_tabs { BrowserTab, becomes_true, css, role, wait }
-import ./looking { almanac, entry, entry_for, go_back, is_paused, kept_in, open_undrawn }
+import ./looking { almanac, entry, entry_for, go_back, is_paused, kept_in, new_tab }
 import ./rules/history { Shower }
 
 with test_tabs
@@ -13,7 +13,7 @@ fn well_number(tab: BrowserTab) -> Text {
 
 test "a new well is kept, and a reload loses no shower or tree, and returns to its present at Flow" {
   set_time_limit(20m)
-  tab = open_undrawn()
+  tab = new_tab(:laptop)
   tab.visit("/")
   expect well_number(tab) == "Well number {kept_in(tab).seed}" and kept_in(tab).present == 150
   first = well_number(tab)
@@ -45,12 +45,8 @@ test "a new well is kept, and a reload loses no shower or tree, and returns to i
 
 test "a well that was kept with a twelve-day shower keeps its past, and its next lasts thirty" {
   set_time_limit(20m)
-  tab = open_undrawn()
-  tab.store(
-    :local,
-    key,
-    `{"turn":5,"history":{"seed":7,"present":1725,"showers":[400],"plantings":[]}}`,
-  )
+  tab = new_tab(:laptop)
+  tab.store(:local, key, kept.first_version(7, 1725, [400]))
   tab.visit("/")
   tab.press("r")
   expect kept_in(tab).showers == [Shower { day: 400, length: 12 }, Shower { day: 1725, length: 30 }]
@@ -64,7 +60,7 @@ test "a well that was kept with a twelve-day shower keeps its past, and its next
 
 test "a visit keeps nothing, and leaves the kept well alone" {
   set_time_limit(20m)
-  tab = open_undrawn()
+  tab = new_tab(:laptop)
   tab.visit("/?day=400")
   wait(1s)
   expect tab.stored_keys(:local).is_empty()
@@ -83,7 +79,7 @@ test "a visit keeps nothing, and leaves the kept well alone" {
 
 test "with storage full, the page says so once, still goes back, and keeps the well when it can" {
   set_time_limit(20m)
-  tab = open_undrawn()
+  tab = new_tab(:laptop)
   tab.set_storage_full(true)
   tab.visit("/")
   tab.press("t")
@@ -102,7 +98,7 @@ test "with storage full, the page says so once, still goes back, and keeps the w
 
 test "with nonsense in place of the kept well, the page says so and keeps a new one" {
   set_time_limit(20m)
-  tab = open_undrawn()
+  tab = new_tab(:laptop)
   tab.store(:local, key, "nonsense")
   tab.visit("/")
   notice = "The kept well couldn't be read, so here is a new one."
@@ -116,7 +112,7 @@ const question = "Replace the kept well?"
 
 test "a visit that's kept is the well that a reload returns to, until another is kept" {
   set_time_limit(20m)
-  tab = open_undrawn()
+  tab = new_tab(:laptop)
   tab.visit("/?seed=7&day=400")
   tab.click("Call the rain")
   tab.click("Scallops?")
@@ -159,7 +155,7 @@ test "a visit that's kept is the well that a reload returns to, until another is
 
 test "Find another well asks before it replaces the kept one, during a visit too" {
   set_time_limit(20m)
-  tab = open_undrawn()
+  tab = new_tab(:laptop)
   tab.visit("/?seed=7&day=1725")
   tab.press("?")
   tab.click("Keep this well")
@@ -190,7 +186,7 @@ const displaced = "Another tab is keeping the well, so this one is now a visit."
 
 test "of two tabs that run at once, the later keeps the well, and the earlier says it's a visit" {
   set_time_limit(20m)
-  (first, second) = (open_undrawn(), open_undrawn())
+  (first, second) = (new_tab(:laptop), new_tab(:laptop))
   first.visit("/")
   wait(1s)
   expect not first.is_visible(displaced)
@@ -212,7 +208,7 @@ test "of two tabs that run at once, the later keeps the well, and the earlier sa
 
 test "a tab that has lost the well can take it back, and then the other is the visit" {
   set_time_limit(20m)
-  (first, second) = (open_undrawn(), open_undrawn())
+  (first, second) = (new_tab(:laptop), new_tab(:laptop))
   first.visit("/")
   second.visit("/")
   first.press("t")
@@ -228,7 +224,7 @@ test "a tab that has lost the well can take it back, and then the other is the v
 
 test "a tab mends an earlier tab's last save, and never writes over a later tab that it missed" {
   set_time_limit(20m)
-  tab = open_undrawn()
+  tab = new_tab(:laptop)
   tab.visit("/")
   own = kept.read(tab.stored(:local, key)) else panic("no well is kept")
   tab.store(:local, key, Kept { turn: own.turn - 1, history: History(7) }.text())
@@ -242,7 +238,7 @@ test "a tab mends an earlier tab's last save, and never writes over a later tab 
 
 test "a visit that can't be saved isn't said to be kept, and keeps its address" {
   set_time_limit(20m)
-  tab = open_undrawn()
+  tab = new_tab(:laptop)
   tab.set_storage_full(true)
   tab.visit("/?seed=7&day=400")
   tab.press("?")

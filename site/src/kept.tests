@@ -69,7 +69,8 @@ fn opened_from(text: Str) -> Timeline {
   Timeline.resume((read(text) else panic("it can't be read")).history)
 }
 
-fn first_version(seed: u32, present: Int, calls: [Int]) -> Text {
+// What the first version stored, for a well that has no trees.
+pub fn first_version(seed: u32, present: Int, calls: [Int]) -> Text {
   showers = calls.map(day => "{day}").join(",")
   "\{\"turn\":5,\"history\":\{\"seed\":{seed},\"present\":{present},\"showers\":[{showers}],\"plantings\":[]}}"
 }

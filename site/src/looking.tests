@@ -3,37 +3,33 @@ import test_tabs { BoundingBox, BrowserTab, TestColor, css, open_blank_tab, wait
 import ./kept
 import ./rules/history { History }
 
-// At this size, the whole picture has ten pixels to a meter.
-pub fn open_well(address: Str, is_drawn: Bool = true) -> BrowserTab {
-  tab = open_blank_tab()
-  tab.add_gpu()
-  tab.resize(700, 410)
-  tab.set_frame_rate(10)
-  tab.set_reduced_motion(true)  // This keeps the camera from leaning in.
-  tab.visit(address)
-  tab.set_gpu_drawing(is_drawn)
-  wait(300ms)
-  tab
+// The whole picture has ten pixels to a meter in the small window, and nine on the large phone.
+pub table Device | width: Int | height: Int | pixel_ratio: F64 | has_touch_screen: Bool {
+  laptop         | 1280       | 800         | 1.0              | false
+  small_window   | 700        | 410         | 1.0              | false
+  phone          | 390        | 800         | 1.0              | true
+  large_phone    | 414        | 896         | 2.0              | true
 }
 
-// A tab with no page yet, which never draws. That's far quicker, for a test that only reads words.
-pub fn open_undrawn(is_phone: Bool = false) -> BrowserTab {
+// A tab with a GPU, and no page yet. It doesn't draw until it's told to, which is far quicker.
+pub fn new_tab(device: Device) -> BrowserTab {
   tab = open_blank_tab()
   tab.add_gpu()
-  if is_phone { tab.add_touch_screen() }
-  tab.resize(if is_phone { 390 } else { 1280 }, 800)
+  if device.has_touch_screen { tab.add_touch_screen() }
+  tab.resize(device.width, device.height, pixel_ratio: device.pixel_ratio)
   tab.set_frame_rate(10)
   tab.set_gpu_drawing(false)
   tab
 }
 
-// Here the whole picture has nine pixels to a meter, and each is two of the screen's across.
-pub fn open_phone() -> BrowserTab {
-  tab = open_blank_tab()
-  tab.add_gpu()
-  tab.add_touch_screen()
-  tab.resize(414, 896, pixel_ratio: 2.0)
-  tab.set_frame_rate(10)
+// Shows a well's whole picture in the small window, as the helpers that take meters need.
+pub fn open_well(address: Str, is_drawn: Bool = false) -> BrowserTab {
+  tab = new_tab(:small_window)
+  tab.set_reduced_motion(true)  // This keeps the camera from leaning in.
+  tab.set_gpu_drawing(true)     // The motifs are carved as the page loads.
+  tab.visit(address)
+  tab.set_gpu_drawing(is_drawn)
+  wait(300ms)
   tab
 }
 
@@ -96,7 +92,8 @@ pub fn is_vivid(seen: TestColor) -> Bool {
   max(seen.r, max(seen.g, seen.b)) - min(seen.r, min(seen.g, seen.b)) > 130
 }
 
-pub fn touch(tab: BrowserTab, x: F64, y: F64) {
+// Clicks a place in the world, while the camera shows the whole picture.
+pub fn touch_at_meters(tab: BrowserTab, x: F64, y: F64) {
   tab.point_at(css("canvas"), 350.0 + x * 10.0, 387.0 - y * 10.0)
   tab.pointer_down()
   tab.pointer_up()
@@ -119,7 +116,7 @@ pub fn entry_for(tab: BrowserTab, year: Int) -> Text {
 }
 
 // Opens a well on exactly the day in its address. No frame comes before the pause.
-pub fn visit_paused(tab: BrowserTab, address: Str) {
+pub fn open_paused(tab: BrowserTab, address: Str) {
   tab.visit(address)
   tab.press("1")
 }
@@ -137,12 +134,11 @@ pub fn kept_in(tab: BrowserTab) -> History {
   (kept.read(tab.stored(:local, "well")) else panic("no well is kept")).history
 }
 
-// Opens well 7 as the kept well, paused, with no showers or trees.
-pub fn open_kept(tab: BrowserTab, day: Int) {
+// Opens well 7 as the first version kept it, paused, with no showers or trees.
+pub fn open_first_version(tab: BrowserTab, day: Int) {
   tab.visit("/?seed=7")  // A tab that's keeping the well would write over it.
-  history = `{"seed":7,"showers":[],"plantings":[],"present":` + "{day}}"
-  tab.store(:local, "well", `{"turn":1,"history":` + history + "}")
-  visit_paused(tab, "/")
+  tab.store(:local, "well", kept.first_version(7, day, []))
+  open_paused(tab, "/")
 }
 
 // A selector for the part of the page that's in front.
@@ -151,7 +147,7 @@ pub fn front(tab: BrowserTab) -> Text {
 }
 
 // Clicks or taps a point of the window, whatever is there.
-pub fn touch_window(tab: BrowserTab, at: (F64, F64), by_finger: Bool = false) {
+pub fn touch_at_pixels(tab: BrowserTab, at: (F64, F64), by_finger: Bool = false) {
   layer = css(front(tab))
   corner = tab.bounding_box(layer)
   if by_finger {

@@ -1,7 +1,7 @@
 // Compares the water with the stone above it, as a viewer really sees them. Where things should be
 // on the screen is worked out by hand, and not by the camera's own code.
 import test_tabs { BrowserTab, becomes_true, css, wait }
-import ./looking { brightness, drag, open_phone, open_well, skip }
+import ./looking { brightness, drag, new_tab, open_well, skip }
 
 with test_tabs
 
@@ -78,7 +78,7 @@ fn discover(tab: BrowserTab, carving: Carving) {
 // The camera won't show what's below the picture, so the lowest two are low in the window.
 test "at first sight, with the camera leaning in, each lower carving is mirrored all along its ledge" {
   set_time_limit(20m)
-  tab = open_well("/?seed=1", is_drawn: false)
+  tab = open_well("/?seed=1")
   for (carving, waterline) in [(Carving.stars, 325.4), (:turtles, 260.6), (:fish, 205.0)] {
     discover(tab, carving)
     leaning = Framing { waterline, pixels_per_meter: 18.0 }
@@ -88,7 +88,7 @@ test "at first sight, with the camera leaning in, each lower carving is mirrored
 
 test "at first sight, with the camera leaning in, each upper carving is mirrored all along its ledge" {
   set_time_limit(20m)
-  tab = open_well("/?seed=1", is_drawn: false)
+  tab = open_well("/?seed=1")
   leaning = Framing { waterline: 205.0, pixels_per_meter: 18.0 }
   for carving in [Carving.lotuses, :butterflies, :dragonflies, :cranes] {
     discover(tab, carving)
@@ -110,7 +110,7 @@ test "at first sight, with the camera leaning in, each upper carving is mirrored
 
 test "the reflection holds when the viewer zooms in and drags it to a corner" {
   set_time_limit(20m)
-  tab = open_well("/?seed=1&day=238", is_drawn: false)
+  tab = open_well("/?seed=1&day=238")
   tab.click("Fans?")
   wait(2s)
 
@@ -134,7 +134,7 @@ test "the reflection holds when the viewer zooms in and drags it to a corner" {
 
 test "Follow the water keeps the reflection in the middle as it rises, until it's switched off" {
   set_time_limit(20m)
-  tab = open_well("/?seed=1&day=225", is_drawn: false)
+  tab = open_well("/?seed=1&day=225")
   tab.click("Pause")
   tab.click("Follow the water")
   wait(3s)
@@ -154,7 +154,7 @@ test "Follow the water keeps the reflection in the middle as it rises, until it'
 
 test "on a phone, a carving is mirrored at first sight, and after a pinch" {
   set_time_limit(20m)
-  tab = open_phone()
+  tab = new_tab(:large_phone)
   discover(tab, :fish)
   leaning = Framing { width: 414.0, middle: 207.0, waterline: 448.0, pixels_per_meter: 16.2 }
   expect mirror_likeness(tab, :fish, leaning) > true_likeness

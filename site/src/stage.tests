@@ -1,15 +1,15 @@
 import test_tabs { becomes_true, css, role, wait }
 import ./looking {
-  almanac, bright_lines, carving_names, difference, entry, entry_for, go_back, is_paused,
-  open_undrawn, open_well, row, skip, touch, visit_paused,
+  almanac, bright_lines, carving_names, difference, entry, entry_for, go_back, is_paused, new_tab,
+  open_paused, open_well, row, skip, touch_at_meters,
 }
 
 with test_tabs
 
 test "the viewer goes to the cranes, to two first days, and back to the present" {
   set_time_limit(20m)
-  tab = open_undrawn()
-  visit_paused(tab, "/?seed=7&day=12700")
+  tab = new_tab(:laptop)
+  open_paused(tab, "/?seed=7&day=12700")
   go_back(tab, 34, label: "Cranes")
   wait(3s)
   expect tab.count(css("dialog")) == 0 and is_paused(tab) and tab.is_enabled("Zoom out")
@@ -38,7 +38,7 @@ test "the viewer goes to the cranes, to two first days, and back to the present"
 
 test "the chronicle tells of a called shower, and of the water that it changed" {
   set_time_limit(20m)
-  tab = open_undrawn()
+  tab = new_tab(:laptop)
   tab.visit("/?seed=7&day=400")
   tab.click("Call the rain")
   tab.click("Scallops?")
@@ -52,7 +52,7 @@ test "the chronicle tells of a called shower, and of the water that it changed" 
 
 test "the button, R and the sky each bring the thirty days of rain that the help tells of" {
   set_time_limit(20m)
-  tab = open_well("/?seed=7", is_drawn: false)
+  tab = open_well("/?seed=7")
   tab.press("?")
   expect tab.has_text(css("dialog"), "the rain that you call falls for thirty days")
 
@@ -61,7 +61,7 @@ test "the button, R and the sky each bring the thirty days of rain that the help
     match way {
       0 => tab.click("Call the rain")
       1 => tab.press("r")
-      else => touch(tab, 0.0, 34.0)
+      else => touch_at_meters(tab, 0.0, 34.0)
     }
 
     tab.click("Hurry")
@@ -73,10 +73,10 @@ test "the button, R and the sky each bring the thirty days of rain that the help
 
 test "before the present, the rain and planting are refused, and a tree waits for its day" {
   set_time_limit(20m)
-  tab = open_well("/?seed=7&day=1000", is_drawn: false)
+  tab = open_well("/?seed=7&day=1000")
   tab.press("1")
-  touch(tab, 8.0, 26.6)
-  touch(tab, -8.0, 26.6)
+  touch_at_meters(tab, 8.0, 26.6)
+  touch_at_meters(tab, -8.0, 26.6)
   tab.press("4")
   expect becomes_true(20s, () => almanac(tab)[0] == "Year 4")
   tab.press("c")
@@ -89,8 +89,8 @@ test "before the present, the rain and planting are refused, and a tree waits fo
     match deed {
       0 => tab.press("r")
       1 => tab.press("t")
-      2 => touch(tab, 0.0, 34.0)
-      else => touch(tab, 8.0, 26.6)
+      2 => touch_at_meters(tab, 0.0, 34.0)
+      else => touch_at_meters(tab, 8.0, 26.6)
     }
 
     expect tab.is_visible("That day has been lived.") and is_paused(tab)
@@ -113,15 +113,15 @@ test "before the present, the rain and planting are refused, and a tree waits fo
   expect tab.is_visible("The fields have no room for another tree.")
 
   // On the year's first day, the field looked as one does that was never planted.
-  visit_paused(tab, "/?seed=7&day=720")
+  open_paused(tab, "/?seed=7&day=720")
   skip(tab, 0s)
   for index, bare in row(tab, 7.0, 27.7, 20) { expect difference(bare, where_planted[index]) < 4 }
 }
 
 test "in the drought no cloud answers, but a tree is still planted, and the well stays paused" {
   set_time_limit(20m)
-  tab = open_undrawn()
-  visit_paused(tab, "/?seed=7&day=6400")
+  tab = new_tab(:laptop)
+  open_paused(tab, "/?seed=7&day=6400")
   for key in ["r", "t"] { tab.press(key) }
   expect tab.texts(css(".toast")) == ["No cloud answers. This is the drought. ×"] and is_paused(tab)
   tab.press("c")
@@ -131,8 +131,8 @@ test "in the drought no cloud answers, but a tree is still planted, and the well
 
 test "a zoom outlasts going to a carving, and another well begins with the whole picture" {
   set_time_limit(20m)
-  tab = open_undrawn()
-  visit_paused(tab, "/?seed=7&day=1100")
+  tab = new_tab(:laptop)
+  open_paused(tab, "/?seed=7&day=1100")
   for _ in 0..2 { tab.click("Zoom in") }
   go_back(tab, 1, label: "Fish")
   wait(9s)
