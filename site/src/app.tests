@@ -517,12 +517,3 @@ test "from the drought to the flood, each carving in turn is mirrored about its 
     expect List.filled_by(30, x => carved[x] == reflected[x]).count(agrees => agrees) >= 27
   }
 }
-
-test "on a phone, the controls fit the screen and don't overlap" {
-  set_time_limit(20m)
-  tab = open_well("/?seed=1&day=18000")
-  tab.resize(390, 800)
-  (ledges, time) = (tab.bounding_box(css(".ledges ul")), tab.bounding_box(css(".almanac")))
-  expect not ledges.overlaps(time)
-  for box in [ledges, time] { expect box.x >= 0.0 and box.x + box.width <= 390.0 }
-}

@@ -5,20 +5,12 @@ import ./looking {
 
 with test_tabs
 
-test "on a touch screen, a caption is clear of the title and zoom, and the carvings of the year" {
-  set_time_limit(20m)
-  tab = new_tab(:large_phone)
-  tab.visit("/?seed=1&day=6100")
-  wait(2s)
-  pairs = [(".toast", "h1"), (".toast", "[aria-label='Zoom in']"), (".ledges ul", ".almanac")]
-  expect pairs.count(((a, b)) => tab.bounding_box(css(a)).overlaps(tab.bounding_box(css(b)))) == 0
-}
-
 // These are phones, a laptop, and sizes near where the style sheet changes the layout.
 const windows = [
   (320, 480), (320, 568), (360, 640), (390, 800), (480, 521), (568, 320), (640, 360), (640, 520),
   (640, 521), (640, 639), (640, 640), (641, 521), (641, 900), (667, 375), (844, 390), (1280, 800),
   (480, 599), (480, 600), (640, 799), (640, 800), (760, 521), (761, 520), (761, 521), (761, 700),
+  (414, 896),
 ]
 
 // Where the middle three meters of a whole carving are, with the camera leaning in. It won't show
@@ -30,7 +22,23 @@ fn finished_picture(width: F64, height: F64, ledge: F64) -> BoundingBox {
   BoundingBox { x: (width - side) / 2.0, y: waterline - side / 2.0, width: side, height: side }
 }
 
-// Where words or buttons leave the window, or cover each other or a carving, in any of them.
+// The boxes that leave the window, or that cover each other or a picture.
+fn misplaced(
+  boxes: [BoundingBox],
+  width: F64,
+  height: F64,
+  pictures: [BoundingBox],
+) -> List<BoundingBox> {
+  var found = List<BoundingBox>()
+  for index, box in boxes {
+    fits = 0.0 <= box.x <= width - box.width and 0.0 <= box.y <= height - box.height
+    if not fits or (boxes[..index] + pictures).any(other => other.overlaps(box)) { found.push(box) }
+  }
+
+  found
+}
+
+// Where words, buttons or the two panels that hold them are misplaced, in any of the windows.
 fn layout_faults(tab: BrowserTab) -> Text {
   var faults = List<Text>()
   for (width, height) in windows {
@@ -38,13 +46,11 @@ fn layout_faults(tab: BrowserTab) -> Text {
     (across, down) = (F64(width), F64(height))
     tab.point_at(css("canvas"), across / 2.0, down / 2.0)  // This fails if anything is in front.
     pictures = [2.4, 6.0, 13.2].map(ledge => finished_picture(across, down, ledge))
-    boxes =
+    words =
       tab.bounding_boxes(css("section :is(h1, h2, p, button), .past span, .zoom button, .toast"))
-    for index, box in boxes {
-      fits = 0.0 <= box.x <= across - box.width and 0.0 <= box.y <= down - box.height
-      if not fits or (boxes[..index] + pictures).any(other => other.overlaps(box)) {
-        faults.push("{width} by {height}: at {box.x.round()}, {box.y.round()}")
-      }
+    panels = tab.bounding_boxes(css(".ledges ul, .almanac"))
+    for box in misplaced(words, across, down, pictures) + misplaced(panels, across, down, []) {
+      faults.push("{width} by {height}: at {box.x.round()}, {box.y.round()}")
     }
   }
 
@@ -64,6 +70,14 @@ test "in any window, the words and buttons fit, and cover neither each other nor
   wait(2s)
   expect tab.is_visible("In the last of the water, the thorns are the moon and stars.")
   expect layout_faults(tab) == ""
+
+  // These have the welcome, in the drought and then with all seven names.
+  for day in [6100, 18_000] {
+    tab.visit("/?seed=1&day={day}")
+    wait(2s)
+    expect tab.has_text(css(".toast"), "Touch the sky")
+    expect layout_faults(tab) == ""
+  }
 }
 
 test "in the past too, the words and buttons fit any window, and cover nothing" {
