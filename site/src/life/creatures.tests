@@ -1,5 +1,5 @@
-import ../weather { Weather }
 import ../world { World }
+import ./scenes { scene_at }
 
 test "fish and turtles stay in the water, and the rest stay out of it" (
   carving: Carving,
@@ -7,7 +7,7 @@ test "fish and turtles stay in the water, and the rest stay out of it" (
   height: u8,
 ) {
   level = 2.4 + F32(height) / 255 * 21.6
-  scene = Scene { time: F32(seconds), pixel: 0.1, level, years: 0, weather: Weather {} }
+  scene = scene_at(level, time: F32(seconds))
   living = of(carving, waking_seconds + F32(seconds), scene)
   expect not living.is_empty() and of(carving, 0, scene).is_empty()
   for creature in living {
@@ -41,7 +41,7 @@ test "no lotus lies over the turtles or the butterflies at any moment of their r
 test "no creature that has left the wall covers any whole carving" (seconds: u16, awake: u8) {
   for whole in Carving.all {
     level = layout.ledge_of(whole)
-    scene = Scene { time: F32(seconds), pixel: 0.1, level, years: 0, weather: Weather {} }
+    scene = scene_at(level, time: F32(seconds))
     for carving in Carving.all {
       expect not of(carving, waking_seconds + F32(awake), scene).any(one => one.covers(level))
     }
@@ -57,7 +57,7 @@ test "between ledges the lotuses float in full view, and they never blink as the
   var last: F32 = 0
   for centimeters in 240..=2400 {
     level = F32(centimeters) / 100
-    scene = Scene { time: 0, pixel: 0.1, level, years: 0, weather: Weather {} }
+    scene = scene_at(level)
     opacity = of(:lotuses, waking_seconds, scene)[0].opacity
     expect abs(opacity - last) < 0.03
     if centimeters > 450 and 60 < (centimeters - 240) % 360 < 300 { expect opacity == 1 }
@@ -66,13 +66,13 @@ test "between ledges the lotuses float in full view, and they never blink as the
 }
 
 test "the lotuses are still seen to slip off their own carving" {
-  scene = Scene { time: 0, pixel: 0.1, level: 13.2, years: 0, weather: Weather {} }
+  scene = scene_at(13.2)
   expect of(:lotuses, 1.3, scene).all(lotus => lotus.opacity > 0.6)
 }
 
 // The farthest that any of them is seen to go in a fiftieth of a second, in meters.
 fn longest_leap(carving: Carving, time: F32, awake: F32) -> F32 {
-  scene = Scene { time, pixel: 0.1, level: layout.ledge_of(carving), years: 0, weather: Weather {} }
+  scene = scene_at(layout.ledge_of(carving), time: time)
   later = of(carving, awake + 0.02, Scene { ..scene, time: time + 0.02 })
   var longest: F32 = 0
   for index, creature in of(carving, awake, scene) {
@@ -102,7 +102,7 @@ test "whenever it wakes, no creature is seen to leap in its first three minutes"
 }
 
 test "the moon and its five stars are far apart, and no three are in a row" {
-  scene = Scene { time: 0, pixel: 0.1, level: 13, years: 0, weather: Weather { night: 1 } }
+  scene = scene_at(13, night: 1)
   places = of(:stars, waking_seconds, scene).map(one => one.quad.center)
   expect places.size == 6 and places.all(at => abs(at.x) < 22 and 33 < at.y < 38)
   for index, one in places {

@@ -1,8 +1,8 @@
-import ../weather { Weather }
+import ./scenes { scene_at }
 
 // The heights at which friends can be seen, in tenths of a meter.
 fn seats(level: F32) -> List<Int> {
-  sitting(Scene { time: 0, pixel: 0.1, level, years: 0, weather: Weather {} })
+  sitting(scene_at(level))
     .filter(friend => friend.opacity > 0)
     .map(friend => (friend.feet.y * 10).round().to_int_clamped(0, 999))
 }
@@ -13,7 +13,7 @@ expect seats(each(F32(21.9), 24)).is_empty()
 
 // Everyone who can be seen in the galleries on a day, when the water is at its lowest.
 fn friends_on(day: Int) -> List<Figure> {
-  scene = Scene { time: 0, pixel: 0.1, level: 2.4, years: F32(day) / 360, weather: Weather {} }
+  scene = scene_at(2.4, years: F32(day) / 360)
   sitting(scene) + passing(scene)
 }
 
