@@ -1,9 +1,9 @@
-import test_tabs { BrowserTab, TestColor, becomes_true, css, open_tab, wait }
+import test_tabs { BrowserTab, TestColor, wait }
 import ./life/creatures
 import ./life/figures
 import ./looking {
-  almanac, bright_lines, brightness, carving_names, color, difference, drag, expect_whole_for,
-  is_leaf, is_sandstone, is_vivid, open_well, row, skip, touch_at_meters,
+  almanac, bright_lines, brightness, color, difference, is_leaf, is_sandstone, is_vivid, open_well,
+  row, skip,
 }
 import ./rules/carvings { Carving }
 import ./world { World }
@@ -19,10 +19,6 @@ test "the first screen has a dome, pillars and stairs under a blue sky" {
   expect is_sandstone(dome) and dome.r > dome.b + 60
   expect is_sandstone(color(tab, 2.65, 19.1)) and brightness(color(tab, 1.8, 19.1)) < 70
   expect is_sandstone(color(tab, 19.0, 20.0)) and is_sandstone(color(tab, -19.0, 20.0))
-}
-
-test "without a GPU, the page says what it needs" {
-  expect open_tab("/").is_visible("This page needs WebGPU.")
 }
 
 test "a dry carving is bare stone, which stands out from its recess" {
@@ -68,220 +64,6 @@ test "the first rain is seen as threads near the surface, well above the water t
   expect bright_lines(row(tab, 15.0, 11.0, 30)) == 0
   (dry, soaked) = (color(tab, 16.0, 10.0), color(tab, 16.0, 7.0))
   expect dry.r > dry.b + 20 and soaked.b > soaked.r + 10
-}
-
-test "the camera leans in on a new carving, and a key takes it back out" {
-  set_time_limit(20m)
-  tab = open_well("/?seed=1&day=238", is_drawn: true)
-  tab.set_reduced_motion(false)
-  skip(tab, 3s)
-  heart = tab.color_at(css("canvas"), 350.0, 204.0)
-  expect heart.r > 180 and heart.b < 110
-
-  tab.press("0")
-  skip(tab, 0s)
-  expect difference(color(tab, 0.0, 13.25), heart) < 30
-}
-
-test "a drag moves the picture and touches nothing, and a touch then lands on what it has brought there" {
-  set_time_limit(20m)
-  tab = open_well("/?seed=1")
-  while tab.is_enabled("Zoom in") { tab.click("Zoom in") }
-
-  // This takes hold of the scallops, and pulls the sprouts down by three meters into their place.
-  drag(tab, 0.0, 180.0)
-  expect tab.count(css(".ledges [aria-pressed=true]")) == 0
-  tab.click(css("canvas"))
-  expect tab.texts(css(".ledges [aria-pressed=true]")) == ["Sprouts?"]
-}
-
-test "a right click touches nothing, and the next left click does" {
-  set_time_limit(20m)
-  tab = open_well("/?seed=1")
-  tab.right_click(css("canvas"))
-  expect tab.count(css(".ledges [aria-pressed=true]")) == 0
-  tab.click(css("canvas"))
-  expect tab.texts(css(".ledges [aria-pressed=true]")) == ["Scallops?"]
-}
-
-test "a drag switches off Follow the water, and one press of its key takes the camera back there" {
-  set_time_limit(20m)
-  tab = open_well("/?seed=1")
-  tab.click("Pause")
-  tab.click("Follow the water")
-  wait(3s)
-  expect tab.attribute("Follow the water", "aria-pressed") == "true" and tab.is_enabled("Zoom out")
-
-  drag(tab, 0.0, 130.0)
-  expect tab.attribute("Follow the water", "aria-pressed") == "false"
-
-  // The ridges are a meter and a half above the water, which is halfway down the window again.
-  tab.press("f")
-  wait(3s)
-  tab.point_at(css("canvas"), 350.0, 205.0 - 1.5 * 18.0)
-  tab.pointer_down()
-  tab.pointer_up()
-  expect tab.texts(css(".ledges [aria-pressed=true]")) == ["Ridges?"]
-}
-
-test "the wheel zooms in, and once it's turned back the camera leans in on a carving again" {
-  set_time_limit(20m)
-  tab = open_well("/?seed=1&day=205")
-  tab.click("Pause")
-  for _ in 0..4 { tab.scroll_by(css("canvas"), 0.0, -100.0) }
-  expect tab.is_enabled("Zoom out")
-  for _ in 0..4 { tab.scroll_by(css("canvas"), 0.0, 100.0) }
-  wait(200ms)
-
-  tab.set_reduced_motion(false)
-  tab.click("Ridges?")
-  expect becomes_true(15s, () => tab.texts(css(".whole b")) == ["Fish"])
-  wait(3s)
-
-  // With the water halfway down the window, the fans are a little over four meters above it.
-  tab.point_at(css("canvas"), 130.0, 205.0 - 4.3 * 18.0)
-  tab.pointer_down()
-  tab.pointer_up()
-  expect tab.texts(css(".ledges [aria-pressed=true]")) == ["Fans?"]
-}
-
-test "after a phone is turned, a touch in the middle finds the carving that was zoomed in on" {
-  set_time_limit(20m)
-  tab = open_well("/?seed=1&day=6150")
-  tab.click("Pause")
-  tab.resize(390, 800)
-  wait(200ms)
-  while tab.is_enabled("Zoom in") { tab.click("Zoom in") }
-
-  // At 51 pixels to a meter, this brings the middle down to 6.4 m.
-  for _ in 0..4 { drag(tab, 0.0, -150.0) }
-  tab.resize(800, 390)
-  wait(200ms)
-  tab.click(css("canvas"))
-  expect tab.texts(css(".ledges [aria-pressed=true] b")) == ["Turtles"]
-}
-
-test "on the way to the cranes, the fish get their seven seconds, though the rain is called" {
-  set_time_limit(20m)
-  tab = open_well("/?seed=1")
-  tab.click("Sails?")
-  expect becomes_true(15s, () => tab.is_visible("The ridges become fish."))
-  tab.click("Call the rain")
-  wait(6500ms)
-  expect tab.texts(css(".whole b")) == ["Fish"]
-
-  wait(1s)
-  expect tab.count(css(".whole")) == 0 and tab.attribute("Sails?", "aria-pressed") == "true"
-}
-
-test "a second into the fish's rest, Linger keeps them for six more, and Hurry moves on at once" {
-  set_time_limit(20m)
-  tab = open_well("/?seed=7")
-  for (pace, time_left) in [("Linger", 6s), ("Hurry", 0s)] {
-    tab.visit("/?seed=7&day=222")
-    expect becomes_true(15s, () => tab.is_visible("The ridges become fish."))
-    wait(1s)
-    tab.click(pace)
-    expect tab.attribute(pace, "aria-pressed") == "true"
-    expect_whole_for(tab, "Fish", time_left)
-  }
-}
-
-test "the cranes neither come nor go while the help is being read" {
-  set_time_limit(20m)
-  tab = open_well("/?seed=7&day=12127")
-  opened_at = almanac(tab)
-  tab.click("About the well")
-  wait(30s)
-  tab.click("Stay here")
-  expect almanac(tab) == opened_at and carving_names(tab).starts_with("Sails?")
-
-  caption = "Once in a lifetime, the sails are cranes in flight."
-  expect becomes_true(15s, () => tab.is_visible(caption))
-  wait(2s)
-  tab.click("About the well")
-  wait(30s)
-  tab.click("Stay here")
-
-  // The flood outlasts their rest by ten days, which take two seconds to flow by.
-  wait(5s + 1500ms)
-  expect tab.texts(css(".whole b")) == ["Cranes"] and almanac(tab)[1].starts_with("The great flood")
-  wait(1s)
-  expect almanac(tab)[1].starts_with("Monsoon")
-}
-
-// The help lists the keys, so its reader may well try them.
-test "at any pace, in a wait or in a rest, the help leaves time as it found it, whatever is pressed" {
-  set_time_limit(20m)
-  tab = open_well("/?seed=7&day=226")
-  expect becomes_true(15s, () => tab.is_visible("The ridges become fish."))
-
-  // The first two leave the fish resting, which the keys mustn't end.
-  for choice in ["Pause", "Linger", "Flow", "Hurry", "Sails?"] {
-    tab.click(choice)
-    wait(1s)
-    before = tab.texts(css(".almanac h2, .almanac p, .whole, section [aria-pressed=true]"))
-    tab.press("?")
-    for key in ["4", "3", "2", "1", "r"] {
-      wait(300ms)
-      tab.press(key)
-    }
-
-    tab.press("escape")
-    expect tab.texts(css(".almanac h2, .almanac p, .whole, section [aria-pressed=true]")) == before
-    if choice == "Linger" { expect_whole_for(tab, "Fish", 5s) }
-  }
-}
-
-test "holding down the key for Hurry doesn't cut a new carving's rest short" {
-  set_time_limit(20m)
-  tab = open_well("/?seed=1&day=205")
-  tab.key_down("4")
-  expect becomes_true(15s, () => tab.is_visible("The ridges become fish."))
-  tab.key_repeat("4")
-  wait(6500ms)
-  expect tab.texts(css(".whole b")) == ["Fish"] and tab.attribute("Hurry", "aria-pressed") == "true"
-}
-
-test "each shortcut acts once, however long its key is held" {
-  set_time_limit(20m)
-  tab = open_well("/?seed=1&day=6100")
-  tab.resize(1000, 600)  // A smaller window would hide a second caption.
-  for key in ["1", "2", "3", "4", "r", "f"] {
-    tab.key_down(key)
-    tab.click("Sails?")
-    before = tab.screen()
-    tab.key_repeat(key)
-    expect tab.screen() == before
-    tab.key_up(key)
-  }
-}
-
-test "the years can be hurried and paused, and aren't lost with the GPU" {
-  set_time_limit(20m)
-  tab = open_well("/?seed=1&day=18000")
-  tab.click("Hurry")
-  wait(12s)
-  tab.press("1")
-  paused_at = almanac(tab)
-  expect paused_at[0] == "Year 54"
-
-  tab.lose_gpu(1s)
-  skip(tab, 6s)
-  expect almanac(tab) == paused_at and is_sandstone(color(tab, 19.0, 20.0))
-}
-
-test "no cloud answers in the drought, but another well can be found" {
-  set_time_limit(20m)
-  tab = open_well("/?seed=1&day=6100")
-  expect almanac(tab) == ["Year 17", "The terrible drought · 2.4 m of water"]
-  tab.click("Call the rain")
-  expect tab.is_visible("No cloud answers. This is the drought.")
-
-  tab.click("About the well")
-  expect tab.is_visible("Well number 1")
-  tab.click("Find another well")
-  expect almanac(tab) == ["Year 1", "Summer · 8.7 m of water"]
 }
 
 test "in fifty years, the banyan spreads over what was sky" {
@@ -430,73 +212,6 @@ test "kites fly in winter" {
   set_time_limit(20m)
   tab = open_well("/?seed=1&day=390", is_drawn: true)
   expect is_vivid(color(tab, 4.5, 35.9))
-}
-
-test "a touch ripples the water, plants a field, calls the rain or waits for a carving" {
-  set_time_limit(20m)
-  tab = open_well("/?seed=1&day=470", is_drawn: true)
-  expect bright_lines(row(tab, -3.0, 1.5, 60)) == 0 and row(tab, 7.0, 27.7, 20).count(is_leaf) == 0
-  touch_at_meters(tab, 0.0, 1.5)
-  touch_at_meters(tab, 8.0, 26.6)
-  touch_at_meters(tab, 0.0, 34.0)
-  skip(tab, 400ms)
-  expect bright_lines(row(tab, -3.0, 1.5, 60)) >= 2 and row(tab, 7.0, 27.7, 20).count(is_leaf) > 5
-  expect bright_lines(row(tab, 0.0, 38.0, 100)) > 0
-
-  tab.set_gpu_drawing(false)
-  touch_at_meters(tab, 0.0, 17.5)
-  wait(15s)
-  expect tab.texts(css(".whole b")) == ["Butterflies"]
-}
-
-test "a touch on deep earth does nothing, and one on the top meter or a field plants a tree" {
-  set_time_limit(20m)
-  tab = open_well("/?seed=7")
-  tab.resize(1400, 410)  // This takes the well 35 m to the right, and the buttons off the soil.
-  deep: List<(F64, F64)> = [(30.0, 20.0), (25.0, 3.0), (0.0, -1.8)]
-  for (places, room) in [(deep, 18), ([(30.0, 25.5), (30.0, 27.0)], 16)] {
-    tab.visit("/?seed=7")
-    tab.click("Pause")
-    wait(200ms)
-    before = tab.screen()
-    for (x, y) in places { touch_at_meters(tab, 35.0 + x, y) }
-    for _ in 0..room { tab.press("t") }
-    expect tab.screen() == before
-    tab.press("t")
-    expect tab.is_visible("The fields have no room for another tree.")
-  }
-}
-
-test "with only a keyboard, a pebble can be dropped and the fields can be planted" {
-  set_time_limit(20m)
-  tab = open_well("/?seed=1&day=470", is_drawn: true)
-  tab.press("1")
-  halfway = F64(World(1, 470).timeline.level()) / 2.0
-  still = bright_lines(row(tab, -3.0, halfway, 60))
-  tab.press("p")
-  skip(tab, 400ms)
-  expect bright_lines(row(tab, -3.0, halfway, 60)) >= still + 2
-
-  for _ in 0..18 { tab.press("t") }
-  expect not tab.is_visible("The fields have no room for another tree.")
-  tab.press("t")
-  expect tab.is_visible("The fields have no room for another tree.")
-}
-
-test "the camera's keys are in the help, and still work after a button has been pressed" {
-  set_time_limit(20m)
-  tab = open_well("/?seed=1")
-  tab.press_in("Pause", "enter")
-  tab.press("+")
-  expect tab.is_enabled("Zoom out")
-
-  // Each press moves the picture by two meters, so these bring the fans to the middle.
-  for _ in 0..2 { tab.press("down") }
-  tab.click(css("canvas"))
-  expect tab.texts(css(".ledges [aria-pressed=true]")) == ["Fans?"]
-
-  tab.press("?")
-  expect tab.has_text(css("dialog"), "arrow keys")
 }
 
 test "from the drought to the flood, each carving in turn is mirrored about its own ledge" {

@@ -1,3 +1,6 @@
+import test_tabs { becomes_true, css, wait }
+import ./looking { color, difference, drag, open_well, skip }
+
 fn window(width: F64, height: F64) -> Camera {
   var camera = Camera()
   camera.resize(width, height)
@@ -108,4 +111,109 @@ test "through any changes of window, the middle stays in its place as nearly as 
     expect (camera.middle() - nearest).length() < 0.01
     expect (camera.current().scale - scale).abs() < 0.001
   }
+}
+
+// ## On the page
+
+test "the camera leans in on a new carving, and a key takes it back out" with test_tabs {
+  set_time_limit(20m)
+  tab = open_well("/?seed=1&day=238", is_drawn: true)
+  tab.set_reduced_motion(false)
+  skip(tab, 3s)
+  heart = tab.color_at(css("canvas"), 350.0, 204.0)
+  expect heart.r > 180 and heart.b < 110
+
+  tab.press("0")
+  skip(tab, 0s)
+  expect difference(color(tab, 0.0, 13.25), heart) < 30
+}
+
+test "a drag moves the picture and touches nothing, and a touch then lands on what it has brought there"
+    with test_tabs {
+  set_time_limit(20m)
+  tab = open_well("/?seed=1")
+  while tab.is_enabled("Zoom in") { tab.click("Zoom in") }
+
+  // This takes hold of the scallops, and pulls the sprouts down by three meters into their place.
+  drag(tab, 0.0, 180.0)
+  expect tab.count(css(".ledges [aria-pressed=true]")) == 0
+  tab.click(css("canvas"))
+  expect tab.texts(css(".ledges [aria-pressed=true]")) == ["Sprouts?"]
+}
+
+test "a drag switches off Follow the water, and one press of its key takes the camera back there"
+    with test_tabs {
+  set_time_limit(20m)
+  tab = open_well("/?seed=1")
+  tab.click("Pause")
+  tab.click("Follow the water")
+  wait(3s)
+  expect tab.attribute("Follow the water", "aria-pressed") == "true" and tab.is_enabled("Zoom out")
+
+  drag(tab, 0.0, 130.0)
+  expect tab.attribute("Follow the water", "aria-pressed") == "false"
+
+  // The ridges are a meter and a half above the water, which is halfway down the window again.
+  tab.press("f")
+  wait(3s)
+  tab.point_at(css("canvas"), 350.0, 205.0 - 1.5 * 18.0)
+  tab.pointer_down()
+  tab.pointer_up()
+  expect tab.texts(css(".ledges [aria-pressed=true]")) == ["Ridges?"]
+}
+
+test "the wheel zooms in, and once it's turned back the camera leans in on a carving again"
+    with test_tabs {
+  set_time_limit(20m)
+  tab = open_well("/?seed=1&day=205")
+  tab.click("Pause")
+  for _ in 0..4 { tab.scroll_by(css("canvas"), 0.0, -100.0) }
+  expect tab.is_enabled("Zoom out")
+  for _ in 0..4 { tab.scroll_by(css("canvas"), 0.0, 100.0) }
+  wait(200ms)
+
+  tab.set_reduced_motion(false)
+  tab.click("Ridges?")
+  expect becomes_true(15s, () => tab.texts(css(".whole b")) == ["Fish"])
+  wait(3s)
+
+  // With the water halfway down the window, the fans are a little over four meters above it.
+  tab.point_at(css("canvas"), 130.0, 205.0 - 4.3 * 18.0)
+  tab.pointer_down()
+  tab.pointer_up()
+  expect tab.texts(css(".ledges [aria-pressed=true]")) == ["Fans?"]
+}
+
+test "after a phone is turned, a touch in the middle finds the carving that was zoomed in on"
+    with test_tabs {
+  set_time_limit(20m)
+  tab = open_well("/?seed=1&day=6150")
+  tab.click("Pause")
+  tab.resize(390, 800)
+  wait(200ms)
+  while tab.is_enabled("Zoom in") { tab.click("Zoom in") }
+
+  // At 51 pixels to a meter, this brings the middle down to 6.4 m.
+  for _ in 0..4 { drag(tab, 0.0, -150.0) }
+  tab.resize(800, 390)
+  wait(200ms)
+  tab.click(css("canvas"))
+  expect tab.texts(css(".ledges [aria-pressed=true] b")) == ["Turtles"]
+}
+
+test "the camera's keys are in the help, and still work after a button has been pressed"
+    with test_tabs {
+  set_time_limit(20m)
+  tab = open_well("/?seed=1")
+  tab.press_in("Pause", "enter")
+  tab.press("+")
+  expect tab.is_enabled("Zoom out")
+
+  // Each press moves the picture by two meters, so these bring the fans to the middle.
+  for _ in 0..2 { tab.press("down") }
+  tab.click(css("canvas"))
+  expect tab.texts(css(".ledges [aria-pressed=true]")) == ["Fans?"]
+
+  tab.press("?")
+  expect tab.has_text(css("dialog"), "arrow keys")
 }

@@ -1,9 +1,13 @@
-import test_tabs { BoundingBox, BrowserTab, css, wait }
+import test_tabs { BoundingBox, BrowserTab, becomes_true, css, wait }
 import ./looking {
-  Device, deeds, go_back, is_paused, middle, new_tab, open_paused, open_well, touch_at_pixels,
+  Device, almanac, bright_lines, carving_names, deeds, expect_whole_for, go_back, is_paused, middle,
+  new_tab, open_paused, open_well, row, skip, touch_at_pixels,
 }
+import ./world { World }
 
 with test_tabs
+
+// ## Layout
 
 // These are phones, a laptop, and sizes near where the style sheet changes the layout.
 const windows = [
@@ -97,16 +101,7 @@ test "in the past too, the words and buttons fit any window, and cover nothing" 
   expect layout_faults(tab) == ""
 }
 
-test "in any window, the help opens at its beginning" {
-  set_time_limit(20m)
-  tab = open_well("/?seed=1")
-  for (width, height) in windows {
-    tab.resize(width, height)
-    tab.press("?")
-    expect tab.bounding_box(css("dialog h2")).y > tab.bounding_box(css("dialog")).y
-    tab.press("escape")
-  }
-}
+// ## What takes a touch
 
 test "on a phone's side, the chronicle closes over a notice or the welcome, and the notice stays" {
   set_time_limit(20m)
@@ -186,4 +181,105 @@ test "on a phone, the title lets a tap through to the sky behind it" {
   wait(7s)
   touch_at_pixels(tab, middle(tab.bounding_box(css("h1"))), by_finger: true)
   expect not is_paused(tab) and deeds(tab) == "You called the rain | No trees planted"
+}
+
+// ## The help
+
+test "in any window, the help opens at its beginning" {
+  set_time_limit(20m)
+  tab = open_well("/?seed=1")
+  for (width, height) in windows {
+    tab.resize(width, height)
+    tab.press("?")
+    expect tab.bounding_box(css("dialog h2")).y > tab.bounding_box(css("dialog")).y
+    tab.press("escape")
+  }
+}
+
+test "the cranes neither come nor go while the help is being read" {
+  set_time_limit(20m)
+  tab = open_well("/?seed=7&day=12127")
+  opened_at = almanac(tab)
+  tab.click("About the well")
+  wait(30s)
+  tab.click("Stay here")
+  expect almanac(tab) == opened_at and carving_names(tab).starts_with("Sails?")
+
+  caption = "Once in a lifetime, the sails are cranes in flight."
+  expect becomes_true(15s, () => tab.is_visible(caption))
+  wait(2s)
+  tab.click("About the well")
+  wait(30s)
+  tab.click("Stay here")
+
+  // The flood outlasts their rest by ten days, which take two seconds to flow by.
+  wait(5s + 1500ms)
+  expect tab.texts(css(".whole b")) == ["Cranes"] and almanac(tab)[1].starts_with("The great flood")
+  wait(1s)
+  expect almanac(tab)[1].starts_with("Monsoon")
+}
+
+// The help lists the keys, so its reader may well try them.
+test "at any pace, in a wait or in a rest, the help leaves time as it found it, whatever is pressed" {
+  set_time_limit(20m)
+  tab = open_well("/?seed=7&day=226")
+  expect becomes_true(15s, () => tab.is_visible("The ridges become fish."))
+
+  // The first two leave the fish resting, which the keys mustn't end.
+  for choice in ["Pause", "Linger", "Flow", "Hurry", "Sails?"] {
+    tab.click(choice)
+    wait(1s)
+    before = tab.texts(css(".almanac h2, .almanac p, .whole, section [aria-pressed=true]"))
+    tab.press("?")
+    for key in ["4", "3", "2", "1", "r"] {
+      wait(300ms)
+      tab.press(key)
+    }
+
+    tab.press("escape")
+    expect tab.texts(css(".almanac h2, .almanac p, .whole, section [aria-pressed=true]")) == before
+    if choice == "Linger" { expect_whole_for(tab, "Fish", 5s) }
+  }
+}
+
+// ## Keys
+
+test "holding down the key for Hurry doesn't cut a new carving's rest short" {
+  set_time_limit(20m)
+  tab = open_well("/?seed=1&day=205")
+  tab.key_down("4")
+  expect becomes_true(15s, () => tab.is_visible("The ridges become fish."))
+  tab.key_repeat("4")
+  wait(6500ms)
+  expect tab.texts(css(".whole b")) == ["Fish"] and tab.attribute("Hurry", "aria-pressed") == "true"
+}
+
+test "each shortcut acts once, however long its key is held" {
+  set_time_limit(20m)
+  tab = open_well("/?seed=1&day=6100")
+  tab.resize(1000, 600)  // A smaller window would hide a second caption.
+  for key in ["1", "2", "3", "4", "r", "f"] {
+    tab.key_down(key)
+    tab.click("Sails?")
+    before = tab.screen()
+    tab.key_repeat(key)
+    expect tab.screen() == before
+    tab.key_up(key)
+  }
+}
+
+test "with only a keyboard, a pebble can be dropped and the fields can be planted" {
+  set_time_limit(20m)
+  tab = open_well("/?seed=1&day=470", is_drawn: true)
+  tab.press("1")
+  halfway = F64(World(1, 470).timeline.level()) / 2.0
+  still = bright_lines(row(tab, -3.0, halfway, 60))
+  tab.press("p")
+  skip(tab, 400ms)
+  expect bright_lines(row(tab, -3.0, halfway, 60)) >= still + 2
+
+  for _ in 0..18 { tab.press("t") }
+  expect not tab.is_visible("The fields have no room for another tree.")
+  tab.press("t")
+  expect tab.is_visible("The fields have no room for another tree.")
 }

@@ -1,9 +1,14 @@
-import test_tabs { becomes_true, css, open_blank_tab, wait }
-import ./looking { almanac, go_back, kept_in, new_tab, open_first_version, touch_at_pixels }
+import test_tabs { becomes_true, css, open_blank_tab, open_tab, wait }
+import ./looking {
+  almanac, color, go_back, is_sandstone, kept_in, new_tab, open_first_version, open_well, skip,
+  touch_at_pixels,
+}
 
 with test_tabs
 
 const needs_gpu = "This page needs WebGPU."
+
+test "without a GPU, the page says what it needs" { expect open_tab("/").is_visible(needs_gpu) }
 
 test "without WebGPU, a click near the top, R and T leave the kept well as it was" {
   set_time_limit(20m)
@@ -102,4 +107,18 @@ test "while a GPU is looked for, the blank picture takes no touch, but the other
   tab.click("Find another well")
   tab.click("Replace it")
   expect kept_in(tab).present == 150 and not tab.is_visible(needs_gpu)
+}
+
+test "the years can be hurried and paused, and aren't lost with the GPU" {
+  set_time_limit(20m)
+  tab = open_well("/?seed=1&day=18000")
+  tab.click("Hurry")
+  wait(12s)
+  tab.press("1")
+  paused_at = almanac(tab)
+  expect paused_at[0] == "Year 54"
+
+  tab.lose_gpu(1s)
+  skip(tab, 6s)
+  expect almanac(tab) == paused_at and is_sandstone(color(tab, 19.0, 20.0))
 }
