@@ -1,7 +1,7 @@
 // Compares the water with the stone above it, as a viewer really sees them. Where things should be
 // on the screen is worked out by hand, and not by the camera's own code.
 import test_tabs { BrowserTab, becomes_true, css, wait }
-import ./looking { brightness, drag, new_tab, open_well, skip }
+import ./looking { brightness, color, difference, drag, new_tab, open_well, row, skip }
 
 with test_tabs
 
@@ -168,4 +168,39 @@ test "on a phone, a carving is mirrored at first sight, and after a pinch" {
   skip(tab, 0s)
   pinched = Framing { width: 414.0, middle: 314.0, waterline: 496.0, pixels_per_meter: 32.4 }
   expect mirror_likeness(tab, :fish, pinched) > true_likeness
+}
+
+test "at the fans' ledge, the green water mirrors them into lotuses" {
+  set_time_limit(20m)
+  tab = open_well("/?seed=1&day=238", is_drawn: true)
+  skip(tab, 2s)
+  petal = color(tab, 0.0, 13.2 - 1.15)
+  expect petal.r > petal.g + 30 and petal.b > petal.g
+  for x in [-3.9, -1.75, 0.0, 0.4, 7.3] {
+    for height in [0.15, 0.55, 1.15] {
+      expect difference(color(tab, x, 13.2 + height), color(tab, x, 13.2 - height)) < 40
+    }
+  }
+
+  deep = color(tab, 0.0, 5.0)
+  expect deep.g > deep.r + 30
+}
+
+test "from the drought to the flood, each carving in turn is mirrored about its own ledge" {
+  set_time_limit(20m)
+  tab = open_well("/?seed=1&day=6150")
+  names = ["Moon and stars", "Turtles", "Fish", "Lotuses", "Butterflies", "Dragonflies", "Sails?"]
+  for storey, name in names {
+    tab.set_gpu_drawing(false)
+    tab.click(name)
+    while tab.attribute("Pause", "aria-pressed") != "true" { wait(1s) }
+    skip(tab, 0s)
+
+    ledge = 2.4 + F64(storey) * 3.6
+    (stone, water) = (row(tab, -2.45, ledge + 0.45, 30), row(tab, -2.45, ledge - 0.45, 30))
+    carved = stone.map(seen => brightness(seen) > 100)
+    reflected = water.map(seen => brightness(seen) > 100)
+    expect 3 <= carved.count(is_carved => is_carved) <= 27
+    expect List.filled_by(30, x => carved[x] == reflected[x]).count(agrees => agrees) >= 27
+  }
 }

@@ -1,3 +1,6 @@
+import test_tabs
+import ./looking { bright_lines, brightness, color, open_well, row, skip }
+
 fn on_day(day: Int) -> Timeline { Timeline(1, day) }
 
 // Seed 1 has its drought in year 16, and its flood in year 37.
@@ -48,4 +51,20 @@ test "the water first comes within 30 cm of the lowest ledge in the terrible dro
   var sinking = Well(seed)
   while sinking.level > 2700 { sinking.pass_day(false) }
   expect name(sinking) == "The terrible drought"
+}
+
+// ## In the picture
+
+test "the monsoon clouds the sky, streaks it with rain, and turns the fields dark and green"
+    with test_tabs {
+  set_time_limit(20m)
+  tab = open_well("/?seed=1", is_drawn: true)
+  (dry_field, clear_sky) = (color(tab, 8.0, 28.0), color(tab, 5.0, 38.0))
+  expect dry_field.r > dry_field.g and bright_lines(row(tab, 3.0, 38.0, 60)) == 0
+
+  skip(tab, 14s)
+  wet_field = color(tab, 8.0, 28.0)
+  expect wet_field.g > wet_field.r and brightness(wet_field) < brightness(dry_field) - 40
+  expect brightness(color(tab, 5.0, 38.0)) < brightness(clear_sky) - 40
+  expect bright_lines(row(tab, 3.0, 38.0, 60)) > 0
 }

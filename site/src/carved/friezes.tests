@@ -1,3 +1,6 @@
+import test_tabs
+import ../looking { brightness, color, is_sandstone, open_well, row }
+
 test "every motif stands on its ledge, with nothing carved below it" (carving: Carving) {
   for place in places(carving) {
     foot = place.center.y + place.down.y
@@ -56,4 +59,13 @@ test "the ten cranes have half a meter of bare wall between them" {
 // That's two pixels of the whole picture on a phone. The lotuses are a garland, joined by leaves.
 test "every creature on the wall is at least 20 cm from the next" {
   for gap in gaps_in(each(Carving.all.filter(carving => carving != :lotuses))) { expect gap > 0.2 }
+}
+
+// ## In the picture
+
+test "a dry carving is bare stone, which stands out from its recess" with test_tabs {
+  set_time_limit(20m)
+  tab = open_well("/?seed=1", is_drawn: true)
+  (fan, recess) = (color(tab, 0.0, 13.35), color(tab, 1.75, 14.2))
+  expect is_sandstone(fan) and brightness(fan) > brightness(recess) + 40
 }

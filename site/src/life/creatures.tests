@@ -1,3 +1,5 @@
+import test_tabs { BrowserTab, TestColor, wait }
+import ../looking { brightness, color, open_well, row }
 import ../world { World }
 import ./scenes { scene_at }
 
@@ -112,4 +114,61 @@ test "the moon and its five stars are far apart, and no three are in a row" {
       expect places[..earlier].all(third => abs(along.cross(third - one)) > 0.4)
     }
   }
+}
+
+// ## In the picture
+
+test "living fish swim where they should, once the carved ones have been whole" with test_tabs {
+  set_time_limit(20m)
+  tab = open_well("/?seed=1&day=400", is_drawn: true)
+  var twin = World(1, 400)
+  twin.step(0.2)
+  fish = of(:fish, waking_seconds, twin.scene(410))
+  deepest = fish.min_by(one => one.quad.center.y) else panic("there are no fish")
+  seen = color(tab, F64(deepest.quad.center.x), F64(deepest.quad.center.y))
+  expect seen.r > 180 and seen.b < 100
+}
+
+// How many of a carving's likenesses have a pixel of their own color, just where they should be.
+fn likenesses_seen(tab: BrowserTab, twin: World, carving: Carving) -> Int {
+  of(carving, F32(twin.awake[Int(carving)]), twin.scene(410)).count(creature => {
+    at = creature.quad.center
+    [-0.2, -0.1, 0.0, 0.1, 0.2].any(up => {
+      row(tab, F64(at.x) - 0.2, F64(at.y) + up, 5).any(seen => is_color_of(carving, seen))
+    })
+  })
+}
+
+// Each is a color that isn't in the water, wall, fields or sky behind that creature.
+fn is_color_of(carving: Carving, seen: TestColor) -> Bool {
+  match carving {
+    :stars => seen.r > 200 and seen.g > 170
+    :turtles => seen.g > 160 and seen.g > seen.b + 60 and seen.g > seen.r
+    :fish => seen.r > 180 and seen.b < 100
+    :lotuses => seen.r > seen.g + 40 and seen.b > seen.g
+    :butterflies => seen.b > seen.r + 10
+    :dragonflies => seen.b > 120 and seen.b > seen.r - 20
+    :cranes => seen.r > 220 and seen.r > seen.b + 20
+  }
+}
+
+test "every carving's likenesses live on in the picture, and the moon and stars shine at Diwali"
+    with test_tabs {
+  set_time_limit(20m)
+  tab = open_well("/?seed=7&day=18130", is_drawn: true)
+  var twin = World(7, 18_130)
+  twin.step(0.2)
+
+  // There's no moon by day, and three of the five dragonflies are lost against pale stone.
+  expect Carving.all.map(carving => likenesses_seen(tab, twin, carving)) == [0, 3, 9, 4, 10, 2, 7]
+
+  tab.visit("/?seed=7&day=14730")
+  wait(300ms)
+
+  // That's the five stars. The moon is hollow in the middle, and is found by its back.
+  expect likenesses_seen(tab, World(7, 14_730), :stars) == 5
+  expect brightness(color(tab, 7.6, 35.6)) > 220
+
+  // No star is left beside the moon, or in its hollow.
+  expect not [5.4, 6.5, 8.5, 9.0, 10.5, 11.6].any(x => is_color_of(:stars, color(tab, x, 35.6)))
 }

@@ -1,3 +1,6 @@
+import test_tabs
+import ../looking { is_vivid, open_well, row }
+import ../world { World }
 import ./scenes { scene_at }
 
 // The heights at which friends can be seen, in tenths of a meter.
@@ -51,4 +54,15 @@ test "from one day to the next, no friend moves, changes clothes, appears or van
 
     yesterday = today
   }
+}
+
+// ## In the picture
+
+test "the next friends are in the top gallery before the first have left it" with test_tabs {
+  set_time_limit(20m)
+  tab = open_well("/?seed=7&day=1475", is_drawn: true)
+  coming = passing(World(7, 1475).scene(410)).last() else panic("nobody is coming")
+  expect coming.feet.y > 22 and coming.feet.x > 0
+  expect row(tab, F64(coming.feet.x) - 1.0, 22.3, 14).count(is_vivid) > 0
+  expect row(tab, -13.3, 22.3, 14).count(is_vivid) > 0
 }

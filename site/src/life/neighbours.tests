@@ -1,3 +1,6 @@
+import test_tabs
+import ../looking { almanac, is_vivid, open_well, row, skip }
+
 test "nobody is ever under water, however it jumps about" (levels: List<u8>) {
   var everyone = gather(9)
   for choice in levels {
@@ -33,4 +36,20 @@ test "everyone grows a year older each year, until a child takes their place at 
       expect (next - age - 1).abs() < 0.01 or (age > 76.99 and next < 7.01)
     }
   }
+}
+
+// ## In the picture
+
+test "a neighbour comes down and stoops at the water, and friends sit in a dry gallery"
+    with test_tabs {
+  set_time_limit(20m)
+  tab = open_well("/?seed=1&day=480", is_drawn: true)
+  tab.press("1")
+  level = almanac(tab)[1].words().list()[2].to_float() else panic("the almanac gives no depth")
+  edge = -3.6 - level * 0.75
+  expect row(tab, edge - 0.4, level + 0.7, 8).count(is_vivid) == 0
+  expect row(tab, -13.3, 22.3, 14).count(is_vivid) > 0
+
+  skip(tab, 3s)
+  expect row(tab, edge - 0.4, level + 0.7, 8).count(is_vivid) > 0
 }

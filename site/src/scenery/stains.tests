@@ -1,3 +1,5 @@
+import test_tabs { BrowserTab, wait }
+import ../looking { brightness, color, difference, is_leaf, open_well, row }
 import ../rules/well { Well }
 import ../timeline { Timeline }
 import ../weather { Weather }
@@ -66,4 +68,54 @@ test "no line or drip crosses a whole carving" (height: u8, across: i8) {
     at = vec2(F32(across) / 30, 2.4 + F32(row) * 0.05)
     expect line.color_at(at, dry_day) == shading.transparent
   }
+}
+
+// ## In the picture
+
+test "the great flood leaves a line under the highest ledge" with test_tabs {
+  set_time_limit(20m)
+  tab = open_well("/?seed=1&day={37 * 360 + 100}", is_drawn: true)
+  before = row(tab, 3.0, 23.95, 10).sum(brightness) / 10
+  tab.visit("/?seed=1&day={38 * 360 + 100}")
+  wait(300ms)
+  expect row(tab, 3.0, 23.95, 10).sum(brightness) / 10 < before - 40
+}
+
+test "a flood line is plain on a gallery's pillars, and isn't in the dark between them"
+    with test_tabs {
+  set_time_limit(20m)
+
+  // This is the same day of summer, two years before the line at 12.404 m.
+  tab = open_well("/?seed=7&day=156", is_drawn: true)
+  (pillars, bays) = ([-4.55, -0.95, 0.85, 2.65], [-3.6, 0.0, 1.8, 3.6])
+  clean = (pillars.map(x => color(tab, x, 12.35)), bays.map(x => color(tab, x, 12.35)))
+  tab.visit("/?seed=7&day=876")
+  wait(300ms)
+  for index in 0..4 {
+    expect difference(color(tab, bays[index], 12.35), clean.1[index]) < 4
+    expect brightness(color(tab, pillars[index], 12.35)) < brightness(clean.0[index]) - 40
+  }
+}
+
+// How many of 400 pixels on the stone of the lower stairs are green.
+fn moss_on_stairs(tab: BrowserTab) -> Int {
+  var mossy = 0
+  for step in 0..25 {
+    y = 1.0 + F64(step) * 0.35
+    edge = 3.6 + y * 0.75
+    stone = row(tab, edge + 0.5, y, 8) + row(tab, -edge - 1.2, y, 8)
+    mossy += stone.count(is_leaf)
+  }
+
+  mossy
+}
+
+test "the lower stairs have next to no moss when they're new, and plenty after fifty years"
+    with test_tabs {
+  set_time_limit(20m)
+  tab = open_well("/?seed=7&day=150", is_drawn: true)
+  expect moss_on_stairs(tab) <= 2
+  tab.visit("/?seed=7&day=18130")
+  wait(300ms)
+  expect moss_on_stairs(tab) >= 40
 }
