@@ -8,7 +8,9 @@ import ./scenery/pavilions
 pub type Target = sky | land | deep_earth | water | carving(Carving) | bare_stone
 
 pub fn target_at(at: Vec2, level: F32) -> Target {
-  // The pavilions' outer pillars stand 2.7, 13.5 and 15.3 m from the middle.
+  // The middle pavilion's outer pillars stand 2.7 m from the middle of the well, and the others' at
+  // 13.5 and 15.3 m. Nothing is drawn over 1.1 m beyond them, so 1.2 m is clear, which makes 3.9,
+  // 12.3 and 16.5. They're written out so that a slip in pavilions.stet can't move the claim too.
   spec across = at.x.abs()
   spec is_clear_of_pavilions = at.y < ground or 3.9 < across < 12.3 or across > 16.5
 

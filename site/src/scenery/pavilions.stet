@@ -1,7 +1,7 @@
 // Three domed pavilions, which stand along the far rim of the well.
 import gpu
 import graphics { RenderPass }
-import shading { Quad, Rgba, Vec2, abs, rgb, saturate, sin, smoothstep, srgb, transparent, vec2 }
+import shading { Quad, Rgb, Rgba, Vec2, abs, rgb, saturate, sin, smoothstep, srgb, vec2 }
 import ../layout { bay_width, ground }
 import ../scene { Scene }
 import ../shapes { box, limb, oval, repeat }
@@ -20,15 +20,28 @@ const pennant = srgb(0xe8482a)
 const ruddiness = rgb(0.88, 0.74, 0.68)
 const plinth: F32 = 0.3
 const eaves: F32 = 2.25
+
+// A pavilion is drawn in a box this tall, which goes this far beyond its outer pillars.
+const box_height: F32 = 7.2
+const overhang: F32 = 1.1
+
+// The flag flies this far above the dome. For each meter from the pole, it swings by `flag_swing`
+// and each of its edges comes in by `flag_taper`.
 const flag_height: F32 = 1.3
+const flag_length: F32 = 0.9
+const flag_swing: F32 = 0.12
+const flag_taper: F32 = 0.22
+
+// These lie over the pillars, which are the same as a gallery's.
+type Part = flag | finial | dome | cornice | canopy | base
 
 pub fn draw(edit pass: RenderPass, scene: Scene) {
   pass.draw_quads(
     gpu.Buffer.of(pavilions),
     :premultiplied,
     pavilion => Quad.rectangle(
-      vec2(pavilion.x, ground + 3.6),
-      vec2(pavilion.reach * 2 + 2.2, 7.2),
+      vec2(pavilion.x, ground + box_height / 2),
+      vec2((pavilion.reach + overhang) * 2, box_height),
       0,
     ),
     (pixel, pavilion) => pavilion.color_at(pixel.position_2d() - vec2(pavilion.x, ground), scene),
@@ -39,27 +52,18 @@ pub fn draw(edit pass: RenderPass, scene: Scene) {
 pub fn covers(at: Vec2) -> Bool { pavilions.any(pavilion => pavilion.covers(at)) }
 
 fn Pavilion.covers(self, at: Vec2) -> Bool {
-  // This keeps to the quad that it's drawn in.
-  if at.y < ground or not (@x - @reach - 1.1 <= at.x <= @x + @reach + 1.1) { return false }
+  if at.y < ground or not (@x - @reach - overhang <= at.x <= @x + @reach + overhang) {
+    return false
+  }
 
   is_between_pillars = @x - @reach <= at.x <= @x + @reach and at.y <= ground + eaves
   is_between_pillars or @is_solid_at(at - vec2(@x, ground))
 }
 
 fn Pavilion.is_solid_at(self, at: Vec2) -> Bool {
-  pillars = max(masonry.pillar_distance(on_pillar(at)), @colonnade(at))
-  waving_flag = flag_sweep(at - @crown() - vec2(0, flag_height))
-  parts = [
-    @base(at),
-    pillars,
-    @canopy(at),
-    @cornice(at),
-    @dome(at),
-    finial(at - @crown()),
-    waving_flag,
-  ]
-
-  parts.any(distance => distance <= 0)
+  var nearest = max(masonry.pillar_distance(on_pillar(at)), @colonnade(at))
+  @each_outline(at, none, (_, distance) => nearest = min(nearest, distance))
+  nearest <= 0
 }
 
 fn Pavilion.color_at(self, at: Vec2, scene: Scene) -> Rgba {
@@ -67,25 +71,42 @@ fn Pavilion.color_at(self, at: Vec2, scene: Scene) -> Rgba {
   pillar = masonry.pillar(on_pillar(at), scene)
   var layers =
     (stone * (pillar.r * (0.85 - at.y * 0.22))).opaque() * (pillar.a * scene.cover(@colonnade(at)))
+  @each_outline(at, scene.time, (part, distance) => {
+    scene.paint(edit layers, distance, @color_of(part, at, stone, scene))
+  })
 
-  // The dome is built up in rings, and is rounded by the light from the left.
-  rings = 1 - scene.stroke(repeat(at.y, 0.24), 0.04) * 0.4
-  roundness = 1.1 - saturate(at.x / @radii().x * 0.5 + 0.5).powi(2) * 0.6
-  scene.paint(
-    edit layers,
-    flag(at - @crown() - vec2(0, flag_height), scene.time + @x),
-    pennant * scene.daylight(1),
-  )
-  scene.paint(edit layers, finial(at - @crown()), stone * 0.7)
-  scene.paint(edit layers, @dome(at), stone * (rings * roundness))
-
-  scene.paint(edit layers, @cornice(at), stone * (0.3 + smoothstep(-0.2, 0.4, at.y - eaves) * 0.4))
-  scene.paint(edit layers, @canopy(at), stone * 1.1)
-  scene.paint(edit layers, @base(at), stone * (0.55 + at.y))
   layers
 }
 
-// ## The outlines of its parts, from the ground up
+fn Pavilion.color_of(self, part: Part, at: Vec2, stone: Rgb, scene: Scene) -> Rgb {
+  match part {
+    :flag => pennant * scene.daylight(1)
+    :finial => stone * 0.7
+    :dome => {
+      // It's built up in rings, and is rounded by the light from the left.
+      rings = 1 - scene.stroke(repeat(at.y, 0.24), 0.04) * 0.4
+      roundness = 1.1 - saturate(at.x / @radii().x * 0.5 + 0.5).powi(2) * 0.6
+      stone * (rings * roundness)
+    }
+    :cornice => stone * (0.3 + smoothstep(-0.2, 0.4, at.y - eaves) * 0.4)
+    :canopy => stone * 1.1
+    :base => stone * (0.55 + at.y)
+  }
+}
+
+// ## The outlines of its parts
+
+// Gives `use` each part and its outline, from back to front. With no time, the flag's is all that
+// it passes over as it waves. This isn't a loop, since every pixel would have to run that.
+fn Pavilion.each_outline(self, at: Vec2, time: F32?, use: fn(Part, F32)) {
+  from_pole = at - @crown() - vec2(0, flag_height)
+  use(:flag, if time is some(now) { flag(from_pole, now + @x) } else { flag_sweep(from_pole) })
+  use(:finial, finial(at - @crown()))
+  use(:dome, @dome(at))
+  use(:cornice, @cornice(at))
+  use(:canopy, @canopy(at))
+  use(:base, @base(at))
+}
 
 fn Pavilion.base(self, at: Vec2) -> F32 { box(at, Vec2.zero(), vec2(@reach + 0.6, plinth)) }
 
@@ -119,10 +140,14 @@ fn finial(at: Vec2) -> F32 {
 }
 
 fn flag(at: Vec2, time: F32) -> F32 {
-  max(-at.x, abs(at.y + sin(at.x * 6 - time * 4) * at.x * 0.12) - (0.9 - at.x) * 0.22)
+  max(-at.x, abs(at.y + sin(at.x * 6 - time * 4) * at.x * flag_swing) - flag_half_width(at.x))
 }
 
-// All that the flag passes over as it waves.
 fn flag_sweep(at: Vec2) -> F32 {
-  max(abs(at.x - 0.45) - 0.45, abs(at.y) - at.x * 0.12 - (0.9 - at.x) * 0.22)
+  max(
+    abs(at.x - flag_length / 2) - flag_length / 2,
+    abs(at.y) - at.x * flag_swing - flag_half_width(at.x),
+  )
 }
+
+fn flag_half_width(from_pole: F32) -> F32 { (flag_length - from_pole) * flag_taper }
